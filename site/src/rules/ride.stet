@@ -1,0 +1,67 @@
+// A test dummy's ride down a slide. It's worked out in whole numbers, so the same surface gives the
+// same verdict in every browser.
+//
+// A dummy's speed is kept as its *head*: the height in millimeters that the speed could lift it by.
+import ./slide { Bend, Slide, step_length }
+import ./surface { Surface }
+
+// `cling` is the cloth's friction, as a percentage of denim's.
+pub table Trousers | label: Str    | cling: Int {
+  trunks           | "Damp trunks" | 118
+  corduroy         | "Corduroy"    | 111
+  denim            | "Denim"       | 100
+  tracksuit        | "Tracksuit"   | 92
+  satin            | "Satin"       | 85
+}
+
+// Every dummy gets the same shove at the top.
+const first_head = 700
+
+// Forces are in millionths of the dummy's weight.
+const weight = 1_000_000
+
+pub type Ending = stuck | flew_off | too_fast | passed
+
+// `heads` has the head at the top, and then after each step that the dummy took.
+pub type Ride {
+  pub readonly trousers: Trousers,
+  pub readonly heads: List<Int>,
+  pub readonly ending: Ending,
+}
+  claim @heads.size > 0
+
+// `speed_limit` is in km/h.
+pub fn Ride.new(slide: Slide, surface: Surface, trousers: Trousers, speed_limit: Int) -> Ride {
+  var heads: List<Int> = [first_head], head = first_head
+  for index, step in slide.steps {
+    if pressure(head, step.bend) < 0 { return Ride { trousers, heads, ending: :flew_off } }
+    friction = surface.friction_at(index * step_length) * trousers.cling / 100
+    head = max(head + step.drop - loss(head, step.bend, friction), 0)
+    heads.push(head)
+    if head == 0 { return Ride { trousers, heads, ending: :stuck } }
+  }
+
+  Ride {
+    trousers,
+    heads,
+    ending: if speed_of(head) < speed_limit * 10 { :passed } else { :too_fast },
+  }
+}
+
+// How far the dummy got, in millimeters.
+pub fn Ride.reach(self) -> Int { (@heads.size - 1) * step_length }
+
+// The speed at which it stuck, left the slide or arrived, in tenths of a km/h.
+pub fn Ride.last_speed(self) -> Int { speed_of(@heads[@heads.size - 1]) }
+
+// In tenths of a km/h. It's rounded down, so a speed that reads below the limit is below it.
+pub fn speed_of(head: Int) -> Int { (head * 2_542_752 / 100_000).isqrt() }
+
+// How hard a dummy presses on the slide. Speed makes it heavier in a dip, which is why a dull dip
+// brakes the fast ones most, and lighter on a hump. Below zero, it's in the air.
+fn pressure(head: Int, bend: Bend) -> Int { weight + 2 * head * bend }
+
+// The head that rubbing and the air take in one step.
+fn loss(head: Int, bend: Bend, friction: Int) -> Int {
+  (friction * pressure(head, bend) + 20_000 * head) / (weight * 1000 / step_length)
+}

@@ -1,0 +1,100 @@
+import ./slide { Slope }
+import ./surface { Coats }
+
+fn coated(slide: Slide, coats: fn(Int) -> Int) -> Surface {
+  var surface = Surface.dull(slide.panel_count)
+  for panel in 0..slide.panel_count {
+    for _ in 0..coats(panel) { _ = surface.polish(panel) }
+  }
+
+  surface
+}
+
+fn one_hump() -> Slide {
+  Slide([
+    Slope { panels: 7, rise: -7.0 },
+    Slope { panels: 5, rise: 2.1 },
+    Slope { panels: 7, rise: -3.5 },
+    Slope { panels: 3, rise: 0.0 },
+  ])
+}
+
+fn shiny_hump() -> Surface {
+  coated(one_hump(), panel => if 8 <= panel < 14 { 2 } else { 0 })
+}
+
+// A fall of 5 m gives the square root of 2 * 9.81 * 5, which is 9.9045 m/s or 35.656 km/h.
+expect speed_of(5000) == 356
+
+test "on the level, each step costs the friction and a little for the air" {
+  slide = Slide([Slope { panels: 4, rise: 0.0 }])
+  ride = Ride(slide, Surface.dull(4), :denim, 20)
+
+  // That's 18% of 250 mm, and 0.5% of the head.
+  expect ride.heads[..3] == [700, 652, 604]
+  expect ride.ending == :stuck and ride.last_speed() == 0
+  expect ride.reach() == 4000
+}
+
+test "a dummy sticks on a dull hump, and clears a shiny one" {
+  stuck = Ride(one_hump(), Surface.dull(22), :denim, 18)
+  expect stuck.ending == :stuck and 10_500 < stuck.reach() <= 18_000
+  expect Ride(one_hump(), shiny_hump(), :denim, 18).ending == :passed
+}
+
+test "a dummy flies off the hump if the way there is all mirror" {
+  ride = Ride(one_hump(), coated(one_hump(), _ => 3), :denim, 99)
+  expect ride.ending == :flew_off and 15_000 < ride.reach() <= 18_000
+}
+
+test "arriving at just the marked speed is too fast" {
+  slide = Slide([Slope { panels: 1, rise: 0.0 }])
+  surface = coated(slide, _ => 3)
+
+  // Six steps leave a head of 629 mm in denim, or 12.6 km/h.
+  expect Ride(slide, surface, :denim, 13).ending == :passed
+  expect Ride(slide, surface, :denim, 12).ending == :too_fast
+
+  level = Ride(one_hump(), coated(one_hump(), _ => 1), :corduroy, 20)
+  expect level.last_speed() == 200 and level.ending == :too_fast
+}
+
+test "slicker trousers arrive faster" {
+  speeds = Trousers.all.map(trousers => Ride(one_hump(), shiny_hump(), trousers, 99).last_speed())
+  expect every i in 1..speeds.size { speeds[i - 1] < speeds[i] }
+}
+
+// Newton's laws along the curve, in meters and seconds, a centimeter at a time. Gives the speed at
+// the end in km/h, and the least speed squared and pressure on the way.
+fn ride_by_newton(slide: Slide, surface: Surface, trousers: Trousers) -> (F64, F64, F64) {
+  var speed_squared = 2.0 * 9.81 * 0.7, slowest = speed_squared, lightest = 9.81
+  for place in 0..slide.length() by 10 {
+    x = F64(place) / 1000.0
+    (behind, here, ahead) = (slide.height(x - 0.01), slide.height(x), slide.height(x + 0.01))
+    angle = (ahead - here).atan2(0.01)
+    path = 0.01 / angle.cos()
+    curvature = (angle - (here - behind).atan2(0.01)) / path
+    normal = 9.81 * angle.cos() + speed_squared * curvature
+    friction = F64(surface.friction_at(place) * trousers.cling) / 100_000.0
+    speed_squared -= 2.0 * (9.81 * angle.sin() + friction * normal) * path + 0.0002 * speed_squared
+    (slowest, lightest) = (min(slowest, speed_squared), min(lightest, normal))
+  }
+
+  (speed_squared.sqrt() * 3.6, slowest, lightest)
+}
+
+test "rides agree with Newton's laws" (pattern: [Coats; 22], trousers: Trousers) {
+  slide = one_hump()
+  surface = coated(slide, panel => pattern[panel])
+  ride = Ride(slide, surface, trousers, 22)
+  (speed, slowest, lightest) = ride_by_newton(slide, surface, trousers)
+  match ride.ending {
+    :stuck => expect slowest < 1.5
+    :flew_off => expect lightest < 0.5
+    :too_fast | :passed => {
+      expect if ride.ending == :passed { speed < 23.0 } else { speed > 21.0 }
+      expect slowest > -1.5 and lightest > -0.5
+      expect speed.is_near(F64(ride.last_speed()) / 10.0, 1.0)
+    }
+  }
+}
