@@ -3,6 +3,7 @@
 //
 // A dummy's speed is kept as its *head*: the height in millimeters that the speed could lift it by.
 import ./slide { Bend, Slide, step_length }
+import ./ride_laws { follows, is_below, is_judged }
 import ./surface { Surface }
 
 // `cling` is the cloth's friction, as a percentage of denim's.
@@ -20,6 +21,9 @@ const first_head = 700
 // Forces are in millionths of the dummy's weight.
 const weight = 1_000_000
 
+// In km/h.
+pub type SpeedLimit = Int where it > 0
+
 pub type Ending = stuck | flew_off | too_fast | passed
 
 // `heads` has the head at the top, and then after each step that the dummy took.
@@ -30,10 +34,25 @@ pub type Ride {
 }
   claim @heads.size > 0
 
-// `speed_limit` is in km/h.
-pub fn Ride.new(slide: Slide, surface: Surface, trousers: Trousers, speed_limit: Int) -> Ride {
+pub fn Ride.new(
+  slide: Slide,
+  surface: Surface,
+  trousers: Trousers,
+  speed_limit: SpeedLimit,
+) -> Ride {
+  claim result.trousers == trousers and follows(result.heads, slide, surface, trousers)
+  claim is_judged(result, slide, speed_limit)
+
+  // No surface gives a dummy more speed than it would get by falling.
+  claim every i in 0..result.heads.size - 1 {
+    result.heads[i + 1] <= max(result.heads[i] + slide.steps[i].drop, 0)
+  }
+
   var heads: List<Int> = [first_head], head = first_head
   for index, step in slide.steps {
+    invariant heads.size == index + 1 and head == heads[index] and head > 0
+    invariant follows(heads, slide, surface, trousers)
+
     if pressure(head, step.bend) < 0 { return Ride { trousers, heads, ending: :flew_off } }
     friction = surface.friction_at(index * step_length) * trousers.cling / 100
     head = max(head + step.drop - loss(head, step.bend, friction), 0)
@@ -41,11 +60,8 @@ pub fn Ride.new(slide: Slide, surface: Surface, trousers: Trousers, speed_limit:
     if head == 0 { return Ride { trousers, heads, ending: :stuck } }
   }
 
-  Ride {
-    trousers,
-    heads,
-    ending: if speed_of(head) < speed_limit * 10 { :passed } else { :too_fast },
-  }
+  is_slow = speed_of(head) < speed_limit * 10
+  Ride { trousers, heads, ending: if is_slow { :passed } else { :too_fast } }
 }
 
 // How far the dummy got, in millimeters.
@@ -55,7 +71,12 @@ pub fn Ride.reach(self) -> Int { (@heads.size - 1) * step_length }
 pub fn Ride.last_speed(self) -> Int { speed_of(@heads[@heads.size - 1]) }
 
 // In tenths of a km/h. It's rounded down, so a speed that reads below the limit is below it.
-pub fn speed_of(head: Int) -> Int { (head * 2_542_752 / 100_000).isqrt() }
+pub fn speed_of(head: Int) -> Int {
+  require head >= 0
+  claim every limit: SpeedLimit { (result < limit * 10) == is_below(head, limit) }
+
+  (head * 2_542_752 / 100_000).isqrt()
+}
 
 // How hard a dummy presses on the slide. Speed makes it heavier in a dip, which is why a dull dip
 // brakes the fast ones most, and lighter on a hump. Below zero, it's in the air.
