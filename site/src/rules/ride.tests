@@ -1,14 +1,6 @@
+import ./helpers { coated }
 import ./slide { Slope }
 import ./surface { Coats }
-
-fn coated(slide: Slide, coats: fn(Int) -> Int) -> Surface {
-  var surface = Surface.dull(slide.panel_count)
-  for panel in 0..slide.panel_count {
-    for _ in 0..coats(panel) { _ = surface.polish(panel) }
-  }
-
-  surface
-}
 
 fn one_hump() -> Slide {
   Slide([
