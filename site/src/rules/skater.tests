@@ -1,0 +1,77 @@
+import ./helpers { coated }
+import ./jobs { Job, JobName }
+import ./slide { Slope }
+
+const pushing_on = Controls { push: :onward }
+
+fn level() -> Slide { Slide([Slope { panels: 60, rise: 0.0 }]) }
+
+fn after(ticks: Int, start: Skater, slide: Slide, coats: Int, controls: Controls) -> Skater {
+  surface = coated(slide, _ => coats)
+  var skater = start
+  for _ in 0..ticks { skater.advance(slide, surface, controls) }
+  skater
+}
+
+test "she stands still until she pushes, and then goes the way that she pushed" {
+  start = Skater { place: 30_000 }
+  expect after(120, start, level(), 0, Controls {}) == start
+  expect after(120, start, level(), 0, pushing_on).place > 32_000
+  back = after(120, start, level(), 0, Controls { push: :back })
+  expect back.place < 28_000 and back.facing == :back
+}
+
+test "crouching gathers speed, and scuffing costs some" {
+  (coats, start) = (each(0..=3), Skater { speed: 4.0 })
+  upright = after(120, start, level(), coats, Controls {})
+  expect after(120, start, level(), coats, Controls { is_crouching: true }).speed > 5.0
+  expect after(120, start, level(), coats, Controls { is_scuffing: true }).speed < upright.speed
+  expect upright.speed < 4.0
+}
+
+test "each coat makes her slower to start, slower to brake and further to coast" {
+  coats = each(1..=3)
+  (still, moving, braking) = (Skater {}, Skater { speed: 6.0 }, Controls { push: :back })
+  expect after(30, still, level(), coats, pushing_on).speed
+    < after(30, still, level(), coats - 1, pushing_on).speed
+  expect after(30, moving, level(), coats, braking).speed
+    > after(30, moving, level(), coats - 1, braking).speed
+  expect after(600, moving, level(), coats, Controls {}).place
+    > after(600, moving, level(), coats - 1, Controls {}).place
+}
+
+test "taking a hump too fast puts her in the air, where she can't scuff, and she lands hard" {
+  slide = Job(:tiddler).slide
+  (start, scuffing) = (Skater { place: 17_000, speed: 11.0 }, Controls { is_scuffing: true })
+  flying = after(70, start, slide, 0, scuffing)
+  expect flying.posture is :airborne(_, _) and flying.height(slide) > slide.height(flying.x()) + 1.0
+  expect after(190, start, slide, 0, scuffing).posture is :sprawled(_)
+}
+
+test "a bumper knocks her down for a moment if she hits it fast" {
+  hit = after(10, Skater { place: 600, speed: -8.0 }, level(), 0, pushing_on)
+  expect hit.posture is :sprawled(_) and hit.speed > 0.0
+  expect after(120, hit, level(), 0, pushing_on).posture == :upright
+  expect after(10, Skater { place: 420, speed: -2.0 }, level(), 0, Controls {}).posture == :upright
+}
+
+test "it takes a crouch to get out of a dip that's all mirror" {
+  (slide, start) = (Job(:tiddler).slide, Skater { place: 10_500 })
+  expect after(600, start, slide, 3, pushing_on).place < 18_000
+  expect after(600, start, slide, 3, Controls { ..pushing_on, is_crouching: true }).place > 18_000
+}
+
+test "she can climb any dull slide from the bottom to the top" {
+  slide = Job(each(JobName.all)).slide
+  start = Skater { place: slide.length() - 1000 }
+  expect after(40 * ticks_per_second, start, slide, 0, Controls { push: :back }).place < 1000
+}
+
+test "no way of skating takes her through the slide, or to a wild speed" (moves: [Controls; 12]) {
+  slide = Job(:camel).slide
+  var skater = Skater {}
+  for index, controls in moves {
+    skater = after(90, skater, slide, index % 4, controls)
+    expect skater.height(slide) >= slide.height(skater.x()) and skater.speed.abs() < 25.0
+  }
+}
