@@ -1,5 +1,8 @@
+import ./jobs { Job }
+import ./shift { Shift }
+import ./skater { Controls, Direction }
 import ./slide { Slide }
-import ./surface { Surface }
+import ./surface { Surface, panel_at }
 
 pub fn coated(slide: Slide, coats: fn(Int) -> Int) -> Surface {
   var surface = Surface.dull(slide.panel_count)
@@ -8,4 +11,28 @@ pub fn coated(slide: Slide, coats: fn(Int) -> Int) -> Surface {
   }
 
   surface
+}
+
+// Plays as a careful apprentice would. She sweeps over each mark in turn, and turns round when
+// there's nothing left to polish ahead of her. `wanted` gives the coats for each panel.
+pub fn careful_controls(shift: Shift, wanted: [Int]) -> Controls? {
+  (skater, coats) = (shift.skater, shift.surface.coats)
+  first = try List.filled_by(wanted.size, i => i).first_where(i => coats[i] < wanted[i])
+  var last = first
+  while last + 1 < wanted.size and wanted[last + 1] > 0 { last += 1 }
+  while coats[last] >= wanted[last] { last -= 1 }
+
+  here = panel_at(skater.place)
+  push: Direction = if here < first { :onward } else if here > last { :back } else { skater.facing }
+  is_needed = coats[here] < wanted[here] and shift.just_polished != some(here)
+  is_struggling = coats[here] > 0 and 0.0 <= push.sign() * skater.speed < 2.0
+  Controls { push, is_scuffing: is_needed, is_crouching: is_struggling }
+}
+
+pub fn chalked(job: Job) -> List<Int> {
+  List.filled_by(job.slide.panel_count, panel => Int(job.coats_wanted(panel)))
+}
+
+pub fn work(edit shift: Shift, wanted: [Int]) {
+  while shift.is_working { _ = shift.tick(careful_controls(shift, wanted) else return) }
 }

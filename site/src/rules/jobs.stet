@@ -5,11 +5,11 @@ import ./surface { Coats }
 
 pub table JobName | title: Str        | seconds: Int | speed_limit: SpeedLimit {
   tiddler         | "The Tiddler"     | 60           | 18
-  camel           | "The Camel"       | 60           | 21
-  red_herring     | "The Red Herring" | 60           | 23
-  sea_serpent     | "The Sea Serpent" | 70           | 23
-  kraken          | "The Kraken"      | 70           | 24
-  leviathan       | "The Leviathan"   | 85           | 26
+  camel           | "The Camel"       | 45           | 21
+  red_herring     | "The Red Herring" | 50           | 23
+  sea_serpent     | "The Sea Serpent" | 65           | 23
+  kraken          | "The Kraken"      | 65           | 24
+  leviathan       | "The Leviathan"   | 80           | 26
 }
 
 // The foreman's chalk, over the panels from `from` up to `to`. No coats means "keep this dull".

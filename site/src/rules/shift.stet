@@ -1,0 +1,139 @@
+// One go at a job: the apprentice works against the clock, and the whistle sends the dummies down.
+// Only the functions here can change a shift, so their claims hold whatever the page does.
+import ./jobs { Job }
+import ./ride { Ride }
+import ./ride_laws { follows, is_judged }
+import ./skater { Controls, Skater, ticks_per_second }
+import ./slide { panel_length }
+import ./surface { Surface, panel_at }
+
+pub const whistles_allowed = 3
+pub const overtime_seconds = 30
+
+pub type Stars = Int where 0 <= it <= 3
+
+// How a whistle turned out.
+pub type Verdict = approved | needs_shine | too_slick | out_of_whistles
+
+// `rides` are from the latest whistle. `just_polished` is the panel that she's on, once she's given
+// it a coat on this pass.
+pub type Shift {
+  pub readonly job: Job,
+  pub readonly surface: Surface,
+  pub readonly skater: Skater = Skater {},
+  pub readonly ticks_left: Int,
+  pub readonly is_working: Bool = true,
+  pub readonly whistles_blown: Int = 0,
+  pub readonly rides: List<Ride> = [],
+  pub readonly just_polished: Int? = none,
+}
+  claim @surface.coats.size == @job.slide.panel_count and 0 <= @skater.place < @job.slide.length()
+  claim if @is_working {
+    0 <= @whistles_blown < whistles_allowed and @ticks_left > 0
+  } else {
+    0 < @whistles_blown <= whistles_allowed and @ticks_left >= 0
+  }
+  // After a whistle, every dummy has ridden the very surface that the apprentice left.
+  claim if not @is_working { are_fair(@rides, @job, @surface) }
+
+spec fn are_fair(rides: [Ride], job: Job, surface: Surface) -> Bool {
+  rides.size == job.dummies.size and every i, ride in rides {
+    ride.trousers == job.dummies[i]
+      and follows(ride.heads, job.slide, surface, job.dummies[i])
+      and is_judged(ride, job.slide, job.name.speed_limit)
+  }
+}
+
+pub fn Shift.new(take job: Job) -> Shift {
+  claim every coats in result.surface.coats { coats == 0 }
+
+  surface = Surface.dull(job.slide.panel_count)
+  Shift { surface, ticks_left: job.name.seconds * ticks_per_second, job }
+}
+
+// Lets one tick pass, and returns the panel that got a coat, if any did.
+pub fn Shift.tick(edit self, controls: Controls) -> Int? {
+  // One panel gains one whole coat, or else nothing changes.
+  claim @surface.coats.size == old @surface.coats.size
+  claim every i in 0..@surface.coats.size {
+    @surface.coats[i] == old @surface.coats[i] + (if result == some(i) { 1 } else { 0 })
+  }
+
+  // That panel is the one under her slippers, which are down and scuffing.
+  claim if result is some(panel) {
+    panel * panel_length <= @skater.place < (panel + 1) * panel_length
+      and @skater.posture == :scuffing
+      and controls.is_scuffing
+  }
+
+  // Scuffing always works, unless the panel is a mirror or has had its coat for this pass.
+  claim if old @is_working and @skater.posture == :scuffing and result is none {
+    @surface.coats[@skater.place / panel_length] == 3
+      or (old @just_polished) == some(@skater.place / panel_length)
+  }
+
+  claim if not old @is_working { identical(self, old self) }
+
+  if not @is_working { return none }
+  @skater.advance(@job.slide, @surface, controls)
+  polished = @scuff()
+  if @ticks_left == 1 { @blow_whistle() }
+  @ticks_left -= 1
+  polished
+}
+
+fn Shift.scuff(edit self) -> Int? {
+  proved require @is_working
+
+  panel = panel_at(@skater.place)
+  if @just_polished == some(panel) { return none }
+  @just_polished = none
+  if @skater.posture == :scuffing and @surface.polish(panel) { @just_polished = panel }
+  @just_polished
+}
+
+pub fn Shift.blow_whistle(edit self) {
+  claim not @is_working and @surface == old @surface
+
+  if not @is_working { return }
+  limit = @job.name.speed_limit
+  @rides = @job.dummies.map(trousers => Ride(@job.slide, @surface, trousers, limit))
+  @whistles_blown += 1
+  @is_working = false
+}
+
+// This is none while the work goes on.
+pub fn Shift.verdict(self) -> Verdict? {
+  claim (result == some(:approved))
+    == (not @is_working and every ride in @rides { ride.ending == :passed })
+  claim if result == some(:too_slick) {
+    any ride in @rides { ride.ending is :flew_off | :too_fast }
+  }
+
+  if @is_working { return none }
+  if @rides.all(ride => ride.ending == :passed) { return :approved }
+  if @rides.any(ride => ride.ending is :flew_off | :too_fast) { return :too_slick }
+  if @whistles_blown < whistles_allowed { :needs_shine } else { :out_of_whistles }
+}
+
+// Goes back to work on the same surface, with some overtime, if more polish could still help.
+pub fn Shift.touch_up(edit self) {
+  claim @surface == old @surface
+
+  if @verdict() != some(:needs_shine) { return }
+  @skater = Skater {}
+  @just_polished = none
+  @ticks_left = max(@ticks_left, overtime_seconds * ticks_per_second)
+  @is_working = true
+}
+
+// Three for passing on the first whistle, two on the second and one on the third.
+pub fn Shift.stars(self) -> Stars {
+  claim (result > 0) == (not @is_working and every ride in @rides { ride.ending == :passed })
+
+  if @verdict() == some(:approved) { whistles_allowed + 1 - @whistles_blown } else { 0 }
+}
+
+pub fn Shift.seconds_left(self) -> Int { @ticks_left.ceil_div(ticks_per_second) }
+
+pub fn Shift.coats_underfoot(self) -> Int { @surface.coats[panel_at(@skater.place)] }

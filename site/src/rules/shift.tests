@@ -1,0 +1,77 @@
+import ./helpers { chalked, work }
+import ./jobs { JobName }
+
+const scuffing = Controls { is_scuffing: true }
+
+fn hold(edit shift: Shift, controls: Controls, ticks: Int) {
+  for _ in 0..ticks { _ = shift.tick(controls) }
+}
+
+test "a panel gets one coat a pass, however long or often she scuffs it" {
+  var shift = Shift(Job(:tiddler))
+  for _ in 0..3 {
+    hold(edit shift, scuffing, 30)
+    hold(edit shift, Controls {}, 5)
+  }
+
+  expect shift.surface.coats == [1] + List.filled(21, 0)
+
+  while shift.skater.place < 1600 { _ = shift.tick(Controls { push: :onward }) }
+  while shift.skater.place > 1400 { _ = shift.tick(Controls { push: :back }) }
+  expect shift.tick(scuffing) == some(0)
+  expect shift.surface.coats == [2] + List.filled(21, 0)
+}
+
+test "every job can be done by the controls, in two thirds of its time" {
+  job = Job(each(JobName.all))
+  var shift = Shift(job)
+  work(edit shift, chalked(job))
+  expect shift.is_working and shift.seconds_left() * 3 >= job.name.seconds
+  shift.blow_whistle()
+  expect shift.verdict() == some(:approved) and shift.stars() == 3
+}
+
+test "the whistle blows by itself when the time is up, and just once" {
+  var shift = Shift(Job(:tiddler))
+  hold(edit shift, Controls {}, 60 * ticks_per_second - 1)
+  expect shift.verdict() is none and shift.seconds_left() == 1
+  hold(edit shift, Controls {}, 50)
+  shift.blow_whistle()
+  expect shift.verdict() == some(:needs_shine)
+  expect shift.whistles_blown == 1 and shift.seconds_left() == 0
+  shift.touch_up()
+  expect shift.is_working and shift.seconds_left() == 30
+}
+
+test "each whistle that fails costs a star" {
+  failures = each(1, 2)
+  var shift = Shift(Job(:tiddler))
+  for _ in 0..failures {
+    shift.blow_whistle()
+    expect shift.stars() == 0
+    shift.touch_up()
+  }
+
+  expect shift.seconds_left() == 60
+  work(edit shift, chalked(Job(:tiddler)))
+  shift.blow_whistle()
+  expect shift.stars() == 3 - failures
+}
+
+test "there's no fourth whistle" {
+  var shift = Shift(Job(:tiddler))
+  for _ in 0..4 {
+    shift.blow_whistle()
+    shift.touch_up()
+  }
+
+  expect shift.verdict() == some(:out_of_whistles) and shift.whistles_blown == 3
+}
+
+test "a slide that's too slick can't be touched up" {
+  var shift = Shift(Job(:tiddler))
+  work(edit shift, List.filled(22, 1))
+  shift.blow_whistle()
+  shift.touch_up()
+  expect shift.verdict() == some(:too_slick)
+}
