@@ -1,0 +1,34 @@
+// Which part of the pier is on the screen. The world is in meters, with y pointing up.
+import ./rules/slide { Slide, meters }
+
+// The pier's deck, and the sea below it.
+pub const deck_height = -1.8
+pub const sea_level = -4.2
+
+// How far the landing mat goes on after the finish. The pier ends there too.
+pub const mat_length = 7.0
+
+// The window, in CSS pixels.
+pub data Screen { width: F64, height: F64 }
+
+// `x` and `y` are at the middle of the screen, and `scale` is in pixels to a meter.
+pub data Camera { x: F64, y: F64, scale: F64 }
+
+// The whole slide, low on the screen, which leaves the sky for a card.
+pub fn Camera.overview(screen: Screen, slide: Slide) -> Camera {
+  (left, right) = (-5.0, meters(slide.length()) + mat_length + 4.0)
+  bottom = sea_level - 1.5
+  scale = min(screen.width / (right - left), screen.height / (slide.height(0.0) + 7.0 - bottom))
+  margin = screen.height * 0.04
+  Camera { x: (left + right) / 2.0, y: bottom + (screen.height / 2.0 - margin) / scale, scale }
+}
+
+pub fn Camera.screen_y(self, screen: Screen, y: F64) -> F64 {
+  screen.height / 2.0 - (y - @y) * @scale
+}
+
+// The left and right edges of what shows.
+pub fn Camera.edges(self, screen: Screen) -> (F64, F64) {
+  reach = screen.width / 2.0 / @scale
+  (@x - reach, @x + reach)
+}

@@ -1,0 +1,32 @@
+// Puts the whole picture together, from the back to the front.
+import browser
+import ../camera { Camera, Screen }
+import ../rules/shift { Shift }
+import ./backdrop
+import ./chute
+import ./pen { Pen, moved }
+import ./pier
+
+// Gives the canvas a pixel for each of the screen's, up to two to a CSS pixel.
+pub fn fit(pen: Pen, screen: Screen) {
+  (canvas, density) = (pen.canvas, min(window.device_pixel_ratio, 2.0))
+  width = (screen.width * density).to_int_clamped(1, 8192)
+  height = (screen.height * density).to_int_clamped(1, 8192)
+  if canvas.width != width { canvas.width = width }
+  if canvas.height != height { canvas.height = height }
+  pen.set_transform(F64(width) / screen.width, 0, 0, F64(height) / screen.height, 0, 0)
+  pen.line_cap = :round
+  pen.line_join = :round
+}
+
+pub fn draw(pen: Pen, screen: Screen, camera: Camera, shift: Shift, time: F64) {
+  fit(pen, screen)
+  backdrop.draw(pen, screen, camera, time)
+  moved(pen, (screen.width / 2.0, screen.height / 2.0), () => {
+    pen.scale(camera.scale, -camera.scale)
+    pen.translate(-camera.x, -camera.y)
+    (left, right) = camera.edges(screen)
+    pier.draw(pen, shift.job, left, right, time)
+    chute.draw(pen, shift.job, shift.surface, left, right, time)
+  })
+}
