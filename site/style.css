@@ -2,6 +2,54 @@
 
 @palette { color: #ffc23d }
 
+:root {
+  --radius: 12px;
+  --font-heading: Rockwell, "Roboto Slab", Georgia, serif;
+  --ink: #2a1b3d;
+  --cream: #fff4dc;
+  --faint: #cdbfe0;
+  --gold: #ffd257;
+  --coral: #ff8b8b;
+  --mint: #7ff0c8;
+  --hairline: rgb(255 244 220 / 0.18);
+  --edge: clamp(8px, 2vmin, 20px);
+}
+
 body { margin: 0; overflow: hidden; background: #232660 }
+main { color: var(--cream); outline: none }
 
 .scene { position: fixed; inset: 0; width: 100%; height: 100% }
+
+.panel {
+  border: 1px solid var(--hairline);
+  border-radius: 16px;
+  background: rgb(33 22 56 / 0.88);
+}
+
+button.primary { border-color: transparent; background: var(--gold); color: var(--ink); font-weight: 700 }
+button.primary:hover { background: #ffe08a }
+
+.top, .bottom {
+  position: fixed;
+  inset-inline: var(--edge);
+  display: flex;
+  gap: 8px;
+  user-select: none;
+  -webkit-user-select: none;
+}
+
+.top { top: var(--edge); align-items: start }
+.bottom { bottom: var(--edge); flex-direction: column; align-items: center }
+
+/* A card that sits in the sky, over the low end of the slide. */
+.sheet {
+  position: fixed;
+  top: var(--edge);
+  right: var(--edge);
+  display: grid;
+  gap: 14px;
+  width: min(29rem, 100% - 2 * var(--edge));
+  max-height: calc(100% - 2 * var(--edge));
+  padding: 20px 22px;
+  overflow-y: auto;
+}

@@ -1,29 +1,33 @@
 // Polish as You Go: a game of tuning a giant slide while skating on it.
-import browser
-import ./camera { Camera, Screen }
-import ./paint/scene
-import ./rules/jobs { Job }
-import ./rules/shift { Shift }
+import ./game
+import ./input { move_for }
+import ./views/dashboard { Gauges, Pads }
+import ./views/stage { Stage }
 
-var shift = Shift(Job(:tiddler))
+fn key_down(event: KeyEvent) {
+  if not game.is_on_the_job or event.ctrl or event.meta or event.alt { return }
+  move = move_for(event.code) else return
+  event.prevent_default()
+  game.press(:key(event.code), move)
+}
 
-fn animate(canvas: HTMLCanvasElement) {
-  pen = canvas.get_context("2d") else return
-  loop {
-    now = await Window.next_frame()
-    (width, height) = Window.size()
-    screen = Screen { width: F64(width), height: F64(height) }
-    scene.draw(pen, screen, Camera.overview(screen, @shift.job.slide), @shift, now / 1000.0)
-  }
+fn key_up(event: KeyEvent) {
+  // Some browsers would click the focused button as Space comes up.
+  if game.is_on_the_job and move_for(event.code) is not none { event.prevent_default() }
+  game.release(:key(event.code))
 }
 
 view Page() {
-  <main>
-    <canvas
-      class="scene"
-      role="img"
-      aria-label="The slide"
-      on.mount={await animate(element)}
-    ></canvas>
+  <main class="dark" on.keydown={key_down(event)} on.keyup={key_up(event)}>
+    <Stage/>
+    if game.is_on_the_job {
+      <header class="top"><Gauges/></header>
+      <footer class="bottom"><Pads/></footer>
+    } else {
+      <section class="sheet panel">
+        <h1>"Polish as You Go"</h1>
+        <button class="primary" autofocus on.click={game.start()}>"Start the shift"</button>
+      </section>
+    }
   </main>
 }

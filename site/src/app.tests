@@ -1,10 +1,66 @@
-import test_tabs { open_tab, role, wait }
+import test_tabs { role, wait }
+import ./page_helpers { gauge, hold, open_game, start_game }
 
 with test_tabs
 
 test "the page opens on an evening sky" {
-  tab = open_tab("/")
-  wait(100ms)
+  tab = open_game()
+  wait(300ms)
   sky = tab.color_at(role(:img, "The slide"), 5.0, 5.0)
   expect sky.a == 255 and sky.b > sky.r
+}
+
+test "the clock waits for her first move" {
+  tab = start_game()
+  wait(3s)
+  expect gauge(tab, "clock") == "1:00"
+  tab.press("space")
+  wait(2500ms)
+  expect gauge(tab, "clock") == "0:58"
+}
+
+test "a tap of Space gives the panel underfoot one coat" {
+  tab = start_game()
+  expect gauge(tab, "underfoot") == "Dull"
+  for _ in 0..2 {
+    tab.press("space")
+    wait(200ms)
+    expect gauge(tab, "underfoot") == "Buffed"
+  }
+}
+
+test "she skates by the arrows or the letters, and is faster in a crouch" {
+  (push, crouch) = each(("right", "down"), ("d", "s"))
+  upright = start_game()
+  hold(upright, push, 1500ms)
+  upright_speed = gauge(upright, "speed").to_int() else panic("no speed shows")
+  upright.close()
+  crouched = start_game()
+  crouched.key_down(crouch)
+  hold(crouched, push, 1500ms)
+  crouched_speed = gauge(crouched, "speed").to_int() else panic("no speed shows")
+  expect 20 < upright_speed < crouched_speed - 5
+}
+
+test "two fingers work two buttons, and an interrupted touch lets go" {
+  tab = start_game()
+  tab.finger_down("Onward", 10.0, 10.0)
+  tab.finger_down("Scuff", 10.0, 10.0, finger: 2)
+  wait(300ms)
+  expect gauge(tab, "underfoot") == "Buffed" and gauge(tab, "speed") != "0"
+  tab.finger_up(finger: 2)
+  expect tab.attribute("Scuff", "aria-pressed") == "false"
+  expect tab.attribute("Onward", "aria-pressed") == "true"
+  tab.cancel_touch()
+  expect tab.attribute("Onward", "aria-pressed") == "false"
+}
+
+test "a mouse button that's let go away from its pad still lets go" {
+  tab = start_game()
+  tab.point_at("Crouch", 10.0, 10.0)
+  tab.pointer_down()
+  tab.point_at(role(:img, "The slide"), 450.0, 200.0)
+  expect tab.attribute("Crouch", "aria-pressed") == "true"
+  tab.pointer_up()
+  expect tab.attribute("Crouch", "aria-pressed") == "false"
 }

@@ -1,4 +1,5 @@
 // Which part of the pier is on the screen. The world is in meters, with y pointing up.
+import ./rules/skater { Skater }
 import ./rules/slide { Slide, meters }
 
 // The pier's deck, and the sea below it.
@@ -31,4 +32,24 @@ pub fn Camera.screen_y(self, screen: Screen, y: F64) -> F64 {
 pub fn Camera.edges(self, screen: Screen) -> (F64, F64) {
   reach = screen.width / 2.0 / @scale
   (@x - reach, @x + reach)
+}
+
+// A close view of the apprentice, which looks a little way ahead of her.
+pub fn Camera.following(screen: Screen, slide: Slide, skater: Skater) -> Camera {
+  scale = closest_scale(screen)
+  lead = min(screen.width / scale * 0.15, 3.5)
+  x = skater.x() + lead * (skater.speed / 6.0).clamp(-1.0, 1.0) + lead * 0.4
+  Camera { x, y: (skater.height(slide) * 2.0 + slide.height(x)) / 3.0, scale }
+}
+
+fn closest_scale(screen: Screen) -> F64 {
+  min(max(screen.width / 28.0, 27.0), screen.height / 14.0)
+}
+
+// Eases part of the way to another view.
+pub fn Camera.approach(edit self, target: Camera, seconds: F64) {
+  share = 1.0 - (-5.0 * seconds).exp()
+  @x += (target.x - @x) * share
+  @y += (target.y - @y) * share
+  @scale += (target.scale - @scale) * share * 0.7
 }

@@ -2,6 +2,7 @@
 import browser
 import ../camera { Camera, Screen }
 import ../rules/shift { Shift }
+import ./apprentice
 import ./backdrop
 import ./chute
 import ./pen { Pen, moved }
@@ -28,5 +29,6 @@ pub fn draw(pen: Pen, screen: Screen, camera: Camera, shift: Shift, time: F64) {
     (left, right) = camera.edges(screen)
     pier.draw(pen, shift.job, left, right, time)
     chute.draw(pen, shift.job, shift.surface, left, right, time)
+    apprentice.draw(pen, shift.job.slide, shift.skater, time)
   })
 }

@@ -1,0 +1,23 @@
+import test_tabs { BrowserTab, css, open_tab, wait }
+
+// Every frame has to be painted, so the tests use a small window and few frames.
+pub fn open_game() -> BrowserTab {
+  tab = open_tab("/")
+  tab.resize(900, 600)
+  tab.set_frame_rate(10)
+  tab
+}
+
+pub fn start_game() -> BrowserTab {
+  tab = open_game()
+  tab.click("Start the shift")
+  tab
+}
+
+pub fn gauge(tab: BrowserTab, name: Str) -> Text { tab.texts(css(".{name} dd")).join("") }
+
+pub fn hold(tab: BrowserTab, key: Str, time: Duration) {
+  tab.key_down(key)
+  wait(time)
+  tab.key_up(key)
+}

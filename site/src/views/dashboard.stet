@@ -1,0 +1,63 @@
+// What's on the screen while the apprentice works: her gauges, and the buttons to skate with.
+import icons { Icon }
+import ../game
+import ../input { Move }
+import ../rules/surface { Coats }
+
+table shine_name(coats: Coats) -> Str {
+  0    => "Dull"
+  1    => "Buffed"
+  2    => "Glossy"
+  else => "Mirror"
+}
+
+pub view Gauges() {
+  live seconds = game.shift.seconds_left()
+  live coats = game.shift.coats_underfoot()
+
+  <dl class="gauges panel">
+    <div class="clock" class.is-urgent={@seconds <= 10}>
+      <dt>"Time"</dt>
+      <dd>"{@seconds / 60}:{(@seconds % 60).zero_pad(2)}"</dd>
+    </div>
+    <div class="speed">
+      <dt>"km/h"</dt>
+      <dd>{(game.shift.skater.speed.abs() * 3.6).to_fixed(0)}</dd>
+    </div>
+    <div class="underfoot">
+      <dt>"Underfoot"</dt>
+      <dd>{shine_name(@coats)}</dd>
+    </div>
+  </dl>
+}
+
+pub view Pads() {
+  <div class="pads">
+    for move in Move.all { <Pad move={move}/> }
+  </div>
+}
+
+// The empty handler for moves keeps the pointer with this button until it's lifted. The keyboard
+// has keys of its own, so Tab passes these by.
+view Pad(move: Move) {
+  <button
+    class="pad pad-{move.name}"
+    tabindex="-1"
+    aria-label={move.label}
+    aria-pressed={game.input.is_held(move)}
+    on.pointerdown={if event.button == 0 { game.press(:pointer(event.id), move) }}
+    on.pointermove={}
+    on.pointerup={game.release(:pointer(event.id))}
+    on.pointercancel={game.release(:pointer(event.id))}
+    on.contextmenu={event.prevent_default()}
+  >
+    match move {
+      :back => <Icon name={icons.chevrons_left}/>
+      :onward => <Icon name={icons.chevrons_right}/>
+      :crouch => <Icon name={icons.wind}/>
+      :scuff => <Icon name={icons.sparkles}/>
+    }
+    <span>{move.label}</span>
+    <kbd>{move.keys}</kbd>
+  </button>
+}
