@@ -1,0 +1,40 @@
+// What the page says about the dummies' rides.
+import ./rules/jobs { Job }
+import ./rules/ride { Ride }
+import ./rules/shift { Verdict }
+import ./rules/slide { Slide, meters }
+
+pub fn outcome(job: Job, ride: Ride) -> Text {
+  speed = "{ride.last_speed() / 10}.{ride.last_speed() % 10} km/h"
+  hump = hump_near(job.slide, meters(ride.reach()))
+  match ride.ending {
+    :passed => "Arrived at {speed}"
+    :too_fast => "Too fast, at {speed}"
+    :stuck => if hump is some(number) {
+      "Stuck on hump {number}"
+    } else {
+      "Stopped short of the end"
+    }
+    :flew_off => if hump is some(number) { "Flew off hump {number}" } else { "Flew off" }
+  }
+}
+
+// A hump takes in the way up to it, and the first few meters over its top.
+fn hump_near(slide: Slide, x: F64) -> Int? {
+  index = try slide.crests().find_where(crest => x < crest + 5.0)
+  index + 1
+}
+
+pub table headline(verdict: Verdict) -> Str {
+  :approved        => "Open for riders!"
+  :needs_shine     => "Not shiny enough"
+  :too_slick       => "Far too slick"
+  :out_of_whistles => "That was the last whistle"
+}
+
+pub table explanation(verdict: Verdict) -> Str {
+  :approved        => "Every dummy got down safely, and under the limit."
+  :needs_shine     => "Add polish on the way up to where they stuck, and try them again."
+  :too_slick       => "Polish doesn't come off, and more won't help. Sand it down, and keep the dips dull."
+  :out_of_whistles => "Someone's still stuck. Sand it down, and have another go."
+}
