@@ -53,3 +53,14 @@ button.primary:hover { background: #ffe08a }
   padding: 20px 22px;
   overflow-y: auto;
 }
+
+.sheet h1, .sheet h2, .sheet p { margin: 0 }
+.sheet h2 { font-size: 1.6rem }
+.sheet .eyebrow { color: var(--faint); font-size: 0.85rem }
+.actions { display: flex; flex-wrap: wrap; gap: 8px }
+.actions .primary { flex: 1 }
+:where(button:not(.primary)) { border-color: var(--hairline); background: rgb(255 244 220 / 0.08); color: var(--cream) }
+:where(button:not(.primary):hover) { background: rgb(255 244 220 / 0.18) }
+button.panel { border-radius: var(--radius); background: rgb(33 22 56 / 0.88) }
+button.panel:hover { background: #453266 }
+.tools { display: flex; gap: 6px; margin-inline-start: auto }

@@ -2,6 +2,7 @@
 import ./game
 import ./input { move_for }
 import ./views/dashboard { Gauges, Pads }
+import ./views/report { Report }
 import ./views/stage { Stage }
 
 fn key_down(event: KeyEvent) {
@@ -21,8 +22,15 @@ view Page() {
   <main class="dark" on.keydown={key_down(event)} on.keyup={key_up(event)}>
     <Stage/>
     if game.is_on_the_job {
-      <header class="top"><Gauges/></header>
+      <header class="top">
+        <Gauges/>
+        <div class="tools">
+          <button class="primary" on.click={game.blow_whistle()}>"Whistle"</button>
+        </div>
+      </header>
       <footer class="bottom"><Pads/></footer>
+    } else if game.phase != :briefing {
+      <Report/>
     } else {
       <section class="sheet panel">
         <h1>"Polish as You Go"</h1>

@@ -17,7 +17,7 @@ pub data Camera { x: F64, y: F64, scale: F64 }
 
 // The whole slide, low on the screen, which leaves the sky for a card.
 pub fn Camera.overview(screen: Screen, slide: Slide) -> Camera {
-  (left, right) = (-5.0, meters(slide.length()) + mat_length + 4.0)
+  (left, right) = (-5.0, meters(slide.length()) + mat_length + 6.0)
   bottom = sea_level - 1.5
   scale = min(screen.width / (right - left), screen.height / (slide.height(0.0) + 7.0 - bottom))
   margin = screen.height * 0.04
@@ -40,6 +40,19 @@ pub fn Camera.following(screen: Screen, slide: Slide, skater: Skater) -> Camera 
   lead = min(screen.width / scale * 0.15, 3.5)
   x = skater.x() + lead * (skater.speed / 6.0).clamp(-1.0, 1.0) + lead * 0.4
   Camera { x, y: (skater.height(slide) * 2.0 + slide.height(x)) / 3.0, scale }
+}
+
+// Takes in all of these points, with room around them.
+pub fn Camera.framing(screen: Screen, points: [(F64, F64)]) -> Camera? {
+  (xs, ys) = (points.map(point => point.0), points.map(point => point.1))
+  (left, right) = ((try xs.min()) - 5.0, (try xs.max()) + 8.0)
+  (bottom, top) = ((try ys.min()) - 4.0, (try ys.max()) + 6.0)
+  fit = min(screen.width / (right - left), screen.height / (top - bottom))
+  Camera {
+    x: (left + right) / 2.0,
+    y: (bottom + top) / 2.0,
+    scale: min(fit, closest_scale(screen)),
+  }
 }
 
 fn closest_scale(screen: Screen) -> F64 {

@@ -1,25 +1,62 @@
 // The page's state, and everything that changes it.
 import ./input { Input, Move, Source }
+import ./replay { Run }
 import ./rules/jobs { Job }
 import ./rules/shift { Shift }
 import ./rules/skater { ticks_per_second }
 
+// The dummies are shown a little faster than life.
+const replay_pace = 1.3
+
 // The clock waits at `ready` until the apprentice first moves.
-pub type Phase = briefing | ready | working
+pub type Phase = briefing | ready | working | watching | judged
 
 pub var phase = Phase.briefing
 pub var shift = Shift(Job(:tiddler))
 pub var input = Input()
+
+// The dummies' rides from the latest whistle, and how many seconds of them have played.
+pub var runs: List<Run> = []
+pub var replay_time = 0.0
 
 // The part of a tick that has passed since the last whole one.
 var spare_ticks = 0.0
 
 pub live is_on_the_job = @phase is :ready | :working
 
+pub live have_ended = @runs.map(run => run.has_ended(@replay_time))
+
+// The rules know the verdict at the whistle, but the player isn't told until they've watched.
+pub live verdict = if @phase == :judged { @shift.verdict() } else { none }
+
 pub fn start() {
   @shift = Shift(Job(@shift.job.name))
+  get_ready()
+}
+
+pub fn touch_up() {
+  @shift.touch_up()
+  if @shift.is_working { get_ready() }
+}
+
+fn get_ready() {
   @input = Input()
+  @runs = []
   @phase = :ready
+}
+
+pub fn blow_whistle() {
+  if not @is_on_the_job { return }
+  @shift.blow_whistle()
+  @runs = List.filled_by(@shift.rides.size, i => Run(@shift.job.slide, @shift.rides[i], i))
+  @replay_time = 0.0
+  @phase = :watching
+}
+
+pub fn skip_to_verdict() {
+  if @phase != :watching { return }
+  @replay_time = @runs.map(run => run.curtain_time()).max() else 0.0
+  @phase = :judged
 }
 
 pub fn press(take source: Source, move: Move) {
@@ -30,14 +67,28 @@ pub fn press(take source: Source, move: Move) {
 
 pub fn release(source: Source) { @input.release(source) }
 
-// The rules run in ticks of one length, so they're the same at any frame rate.
 pub fn advance(seconds: F64) {
-  if @phase != :working { return }
+  match @phase {
+    :briefing | :ready => {}
+    :working => work(seconds)
+    :watching | :judged => watch(seconds)
+  }
+}
+
+fn watch(seconds: F64) {
+  @replay_time += seconds * replay_pace
+  if @runs.all(run => run.curtain_time() <= @replay_time) { @phase = :judged }
+}
+
+// The rules run in ticks of one length, so they're the same at any frame rate.
+fn work(seconds: F64) {
   @spare_ticks += seconds * F64(ticks_per_second)
   while @spare_ticks >= 1.0 {
     @spare_ticks -= 1.0
     _ = @shift.tick(@input.next_controls())
   }
+
+  if not @shift.is_working { blow_whistle() }
 }
 
 // A key that's let go in another window is never reported.

@@ -21,3 +21,17 @@ pub fn hold(tab: BrowserTab, key: Str, time: Duration) {
   wait(time)
   tab.key_up(key)
 }
+
+pub fn outcomes(tab: BrowserTab) -> List<Text> { tab.texts(css(".outcome")) }
+
+pub fn whistle_and_skip(tab: BrowserTab) {
+  tab.click("Whistle")
+  tab.click("Skip to the verdict")
+}
+
+// Gives one coat to every panel of the first slide.
+pub fn polish_everything(tab: BrowserTab) {
+  tab.key_down("space")
+  hold(tab, "right", 10s)
+  tab.key_up("space")
+}

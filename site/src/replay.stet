@@ -39,7 +39,8 @@ fn Run.ending_time(self) -> F64 { @times[@times.size - 1] }
 
 pub fn Run.has_ended(self, time: F64) -> Bool { time >= @ending_time() }
 
-pub fn Run.is_worth_watching(self, time: F64) -> Bool { time < @ending_time() + encore }
+// When there's nothing more worth watching.
+pub fn Run.curtain_time(self) -> F64 { @ending_time() + encore }
 
 pub fn Run.pose(self, slide: Slide, time: F64) -> Pose {
   if not @has_ended(time) { return seated(slide, @x_at(time), :sliding) }
@@ -48,7 +49,7 @@ pub fn Run.pose(self, slide: Slide, time: F64) -> Pose {
   match @ride.ending {
     :stuck => seated(slide, slip_back(slide, x, @order, since), :sulking)
     :flew_off => fly_away(slide, x, speed, since)
-    :too_fast => overshoot(slide, speed, since)
+    :too_fast => overshoot(slide, speed, @order, since)
     :passed => seated(slide, x + come_to_rest(speed, @order, since), :cheering)
   }
 }
@@ -93,11 +94,11 @@ fn fly_away(slide: Slide, x: F64, speed: F64, since: F64) -> Pose {
 }
 
 // The mat can't stop a dummy that's over the limit, so it goes off the end of the pier.
-fn overshoot(slide: Slide, speed: F64, since: F64) -> Pose {
+fn overshoot(slide: Slide, speed: F64, order: Int, since: F64) -> Pose {
   (finish, time_to_fall) = (meters(slide.length()), (-2.0 * sea_level / gravity).sqrt())
   falling = since - mat_length / speed
   if falling <= 0.0 { return seated(slide, finish + speed * since, :sliding) }
-  x = finish + mat_length + speed * 0.4 * min(falling, time_to_fall)
+  x = finish + mat_length + (4.5 - F64(order)) * min(falling, time_to_fall)
   if falling >= time_to_fall { return afloat(x, falling - time_to_fall) }
   Pose { x, y: -gravity * falling * falling / 2.0, tilt: -falling * 5.0, act: :tumbling }
 }

@@ -28,13 +28,13 @@ fn hump_near(slide: Slide, x: F64) -> Int? {
 pub table headline(verdict: Verdict) -> Str {
   :approved        => "Open for riders!"
   :needs_shine     => "Not shiny enough"
-  :too_slick       => "Far too slick"
+  :too_slick       => "Too slick"
   :out_of_whistles => "That was the last whistle"
 }
 
 pub table explanation(verdict: Verdict) -> Str {
   :approved        => "Every dummy got down safely, and under the limit."
   :needs_shine     => "Add polish on the way up to where they stuck, and try them again."
-  :too_slick       => "Polish doesn't come off, and more won't help. Sand it down, and keep the dips dull."
-  :out_of_whistles => "Someone's still stuck. Sand it down, and have another go."
+  :too_slick       => "Polish doesn't come off, and more won't help. Start over, and keep the dips dull."
+  :out_of_whistles => "Someone's still stuck. Start over with a bare slide."
 }

@@ -1,10 +1,14 @@
 // Puts the whole picture together, from the back to the front.
 import browser
 import ../camera { Camera, Screen }
+import ../replay { Pose }
+import ../rules/ride { Trousers }
 import ../rules/shift { Shift }
+import ../rules/slide { meters }
 import ./apprentice
 import ./backdrop
 import ./chute
+import ./dummy
 import ./pen { Pen, moved }
 import ./pier
 
@@ -20,7 +24,14 @@ pub fn fit(pen: Pen, screen: Screen) {
   pen.line_join = :round
 }
 
-pub fn draw(pen: Pen, screen: Screen, camera: Camera, shift: Shift, time: F64) {
+pub fn draw(
+  pen: Pen,
+  screen: Screen,
+  camera: Camera,
+  shift: Shift,
+  dummies: [(Trousers, Pose)],
+  time: F64,
+) {
   fit(pen, screen)
   backdrop.draw(pen, screen, camera, time)
   moved(pen, (screen.width / 2.0, screen.height / 2.0), () => {
@@ -29,6 +40,8 @@ pub fn draw(pen: Pen, screen: Screen, camera: Camera, shift: Shift, time: F64) {
     (left, right) = camera.edges(screen)
     pier.draw(pen, shift.job, left, right, time)
     chute.draw(pen, shift.job, shift.surface, left, right, time)
-    apprentice.draw(pen, shift.job.slide, shift.skater, time)
+    dummy.foreman(pen, meters(shift.job.slide.length()) + 3.0, time)
+    if shift.is_working { apprentice.draw(pen, shift.job.slide, shift.skater, time) }
+    for (trousers, pose) in dummies { dummy.draw(pen, trousers, pose, time) }
   })
 }

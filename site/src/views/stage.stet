@@ -3,6 +3,8 @@ import browser
 import ../camera { Camera, Screen }
 import ../game
 import ../paint/scene
+import ../replay { Pose }
+import ../rules/ride { Trousers }
 
 // A hidden tab gets no frames, so a long gap counts as this many seconds.
 const longest_frame = 0.25
@@ -27,7 +29,7 @@ fn animate(canvas: HTMLCanvasElement) {
     game.advance(seconds)
     screen = current_screen()
     camera.approach(wanted_view(screen), seconds)
-    scene.draw(pen, screen, camera, game.shift, now / 1000.0)
+    scene.draw(pen, screen, camera, game.shift, dummies(), now / 1000.0)
   }
 }
 
@@ -39,7 +41,19 @@ fn current_screen() -> Screen {
 fn wanted_view(screen: Screen) -> Camera {
   slide = game.shift.job.slide
   match game.phase {
-    :briefing => Camera.overview(screen, slide)
+    :briefing | :judged => Camera.overview(screen, slide)
     :ready | :working => Camera.following(screen, slide, game.shift.skater)
+    :watching => Camera.framing(screen, dummies_to_watch()) else Camera.overview(screen, slide)
   }
+}
+
+fn dummies() -> List<(Trousers, Pose)> {
+  game.runs.map(run => (run.ride.trousers, run.pose(game.shift.job.slide, game.replay_time)))
+}
+
+fn dummies_to_watch() -> List<(F64, F64)> {
+  game.runs.filter(run => game.replay_time < run.curtain_time()).map(run => {
+    pose = run.pose(game.shift.job.slide, game.replay_time)
+    (pose.x, pose.y)
+  })
 }

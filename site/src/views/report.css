@@ -1,0 +1,18 @@
+.outcomes { display: grid; margin: 0; padding: 0; list-style: none }
+
+.outcomes li {
+  display: flex;
+  justify-content: space-between;
+  gap: 12px;
+  margin: 0;
+  padding: 5px 0;
+  border-top: 1px solid var(--hairline);
+}
+
+.swatch, .outcome { display: inline-flex; align-items: center; gap: 7px; white-space: nowrap }
+.has-passed { color: var(--mint) }
+.has-failed { color: var(--coral) }
+
+/* While the dummies ride, the card keeps out of their way. */
+.is-watching { gap: 8px; width: min(22rem, 100% - 2 * var(--edge)); padding: 12px 16px }
+.is-watching h2 { font-size: 1.2rem }

@@ -1,0 +1,65 @@
+import test_tabs { css, wait }
+import ../page_helpers { gauge, outcomes, polish_everything, start_game, whistle_and_skip }
+
+with test_tabs
+
+test "each outcome shows when its dummy gets there, and the verdict after the last" {
+  tab = start_game()
+  tab.click("Whistle")
+  wait(1s)
+  expect tab.texts(css(".swatch")) == ["Denim", "Corduroy"]
+  expect outcomes(tab) == ["…", "…"]
+  wait(3200ms)
+  expect outcomes(tab) == ["Stuck on hump 1", "…"] and tab.is_visible("Here they come…")
+  wait(3s)
+  expect outcomes(tab) == ["Stuck on hump 1", "Stuck on hump 1"]
+  expect tab.is_visible("Not shiny enough") and tab.is_focused("Touch it up")
+}
+
+test "touching up keeps the polish, and starting over takes it off" {
+  tab = start_game()
+  tab.press("space")
+  wait(200ms)
+  whistle_and_skip(tab)
+  tab.click("Touch it up")
+  expect gauge(tab, "underfoot") == "Buffed"
+  whistle_and_skip(tab)
+  expect tab.is_visible("The Tiddler · whistle 2 of 3")
+  tab.click("Start over")
+  expect gauge(tab, "underfoot") == "Dull"
+  whistle_and_skip(tab)
+  expect tab.is_visible("The Tiddler · whistle 1 of 3")
+}
+
+test "the third whistle is the last" {
+  tab = start_game()
+  for _ in 0..2 {
+    whistle_and_skip(tab)
+    tab.click("Touch it up")
+  }
+
+  whistle_and_skip(tab)
+  expect tab.is_visible("That was the last whistle") and not tab.is_visible("Touch it up")
+}
+
+test "a coat on everything sends the dummies down too fast" {
+  tab = start_game()
+  polish_everything(tab)
+  whistle_and_skip(tab)
+  expect outcomes(tab) == ["Too fast, at 22.3 km/h", "Too fast, at 20.0 km/h"]
+  expect tab.is_visible("Too slick") and not tab.is_visible("Touch it up")
+}
+
+test "time runs out with a key still down, and the overtime starts with it let go" {
+  set_time_limit(120s)
+  tab = start_game()
+  tab.set_frame_rate(4)
+  tab.key_down("left")
+  wait(59s)
+  expect not tab.is_visible("Here they come…")
+  wait(2s)
+  tab.click("Skip to the verdict")
+  tab.click("Touch it up")
+  wait(2s)
+  expect gauge(tab, "clock") == "0:30" and tab.attribute("Back", "aria-pressed") == "false"
+}
