@@ -54,8 +54,8 @@ button.primary:hover { background: #ffe08a }
   overflow-y: auto;
 }
 
-.sheet h1, .sheet h2, .sheet p { margin: 0 }
-.sheet h2 { font-size: 1.6rem }
+:where(.sheet) :is(h1, h2, p) { margin: 0 }
+:where(.sheet) h2 { font: 700 1.6rem / 1.25 var(--font-heading) }
 .sheet .eyebrow { color: var(--faint); font-size: 0.85rem }
 .actions { display: flex; flex-wrap: wrap; gap: 8px }
 .actions .primary { flex: 1 }

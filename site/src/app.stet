@@ -1,6 +1,7 @@
 // Polish as You Go: a game of tuning a giant slide while skating on it.
 import ./game
 import ./input { move_for }
+import ./views/briefing { Briefing }
 import ./views/dashboard { Gauges, Pads }
 import ./views/report { Report }
 import ./views/stage { Stage }
@@ -32,10 +33,7 @@ view Page() {
     } else if game.phase != :briefing {
       <Report/>
     } else {
-      <section class="sheet panel">
-        <h1>"Polish as You Go"</h1>
-        <button class="primary" autofocus on.click={game.start()}>"Start the shift"</button>
-      </section>
+      <Briefing/>
     }
   </main>
 }

@@ -1,7 +1,9 @@
 // The page's state, and everything that changes it.
+import storage
 import ./input { Input, Move, Source }
 import ./replay { Run }
-import ./rules/jobs { Job }
+import ./rules/jobs { Job, JobName }
+import ./rules/progress { Progress }
 import ./rules/shift { Shift }
 import ./rules/skater { ticks_per_second }
 
@@ -11,8 +13,11 @@ const replay_pace = 1.3
 // The clock waits at `ready` until the apprentice first moves.
 pub type Phase = briefing | ready | working | watching | judged
 
+live saved = storage.slot("progress", Progress {})
+pub live progress = @saved.value
+
 pub var phase = Phase.briefing
-pub var shift = Shift(Job(:tiddler))
+pub var shift = Shift(Job(@progress.next_job()))
 pub var input = Input()
 
 // The dummies' rides from the latest whistle, and how many seconds of them have played.
@@ -28,6 +33,12 @@ pub live have_ended = @runs.map(run => run.has_ended(@replay_time))
 
 // The rules know the verdict at the whistle, but the player isn't told until they've watched.
 pub live verdict = if @phase == :judged { @shift.verdict() } else { none }
+
+pub fn choose(name: JobName) {
+  @shift = Shift(Job(name))
+  @runs = []
+  @phase = :briefing
+}
 
 pub fn start() {
   @shift = Shift(Job(@shift.job.name))
@@ -51,6 +62,10 @@ pub fn blow_whistle() {
   @runs = List.filled_by(@shift.rides.size, i => Run(@shift.job.slide, @shift.rides[i], i))
   @replay_time = 0.0
   @phase = :watching
+
+  // Saving now means that leaving in the middle of the ride loses nothing.
+  (job, stars) = (@shift.job.name, @shift.stars())
+  if stars > 0 { @saved.change(it => it.record(job, stars)) }
 }
 
 pub fn skip_to_verdict() {

@@ -35,3 +35,12 @@ pub fn polish_everything(tab: BrowserTab) {
   hold(tab, "right", 10s)
   tab.key_up("space")
 }
+
+// Follows the chalk on the first slide: over the hump, and back again.
+pub fn polish_the_hump(tab: BrowserTab) {
+  hold(tab, "right", 2400ms)
+  tab.key_down("space")
+  hold(tab, "right", 1900ms)
+  hold(tab, "left", 3s)
+  tab.key_up("space")
+}

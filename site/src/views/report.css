@@ -9,9 +9,12 @@
   border-top: 1px solid var(--hairline);
 }
 
-.swatch, .outcome { display: inline-flex; align-items: center; gap: 7px; white-space: nowrap }
+.outcome { display: inline-flex; align-items: center; gap: 7px; white-space: nowrap }
 .has-passed { color: var(--mint) }
 .has-failed { color: var(--coral) }
+
+.award { display: flex; align-items: center; justify-content: space-between; font-size: 2.2rem }
+.award small { color: var(--faint); font-size: 0.85rem }
 
 /* While the dummies ride, the card keeps out of their way. */
 .is-watching { gap: 8px; width: min(22rem, 100% - 2 * var(--edge)); padding: 12px 16px }

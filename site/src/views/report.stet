@@ -1,10 +1,10 @@
 // How each dummy did, and what the player can do next.
 import icons { Icon }
 import ../game
-import ../paint/dummy { cloth_color }
-import ../rules/ride { Trousers }
+import ../rules/jobs { JobName }
 import ../rules/shift { Verdict, whistles_allowed }
 import ../wording
+import ./badges { StarRow, Swatch }
 
 // This fills in while the dummies ride, and gives the verdict once they're done.
 pub view Report() {
@@ -21,6 +21,12 @@ pub view Report() {
         if game.verdict is some(verdict) { {wording.headline(verdict)} } else { "Here they come…" }
       </h2>
     </hgroup>
+    if game.verdict == some(:approved) {
+      <p class="award">
+        <StarRow stars={game.shift.stars()}/>
+        <small>"{game.progress.total()} of {JobName.all.size * 3} on the pier"</small>
+      </p>
+    }
     <Outcomes/>
     if game.verdict is some(verdict) {
       <p class="explanation">{wording.explanation(verdict)}</p>
@@ -50,26 +56,19 @@ view Outcomes() {
   </ul>
 }
 
-pub view Swatch(trousers: Trousers) {
-  <span class="swatch">
-    <svg viewBox="0 0 12 14" width="15" aria-hidden="true" fill={cloth_color(trousers)}>
-      if trousers == :trunks {
-        <path d="M2 3h8l1.5 7h-4.5l-1-3-1 3h-4.5z"/>
-      } else {
-        <path d="M2 0h8l1.5 14h-4l-1.5-9-1.5 9h-4z"/>
-      }
-    </svg>
-    {trousers.label}
-  </span>
-}
-
 view NextSteps(verdict: Verdict) {
   <div class="actions">
     if verdict == :needs_shine {
       <button class="primary" autofocus on.click={game.touch_up()}>"Touch it up"</button>
       <button on.click={game.start()}>"Start over"</button>
-    } else {
+    } else if verdict != :approved {
       <button class="primary" autofocus on.click={game.start()}>"Start over"</button>
+    } else if game.shift.job.name.next() is some(next) {
+      <button class="primary" autofocus on.click={game.choose(next)}>"Next slide"</button>
+      <button on.click={game.start()}>"Play again"</button>
+    } else {
+      <button class="primary" autofocus on.click={game.start()}>"Play again"</button>
     }
+    <button on.click={game.choose(game.shift.job.name)}>"All slides"</button>
   </div>
 }

@@ -1,0 +1,7 @@
+.stars { display: inline-flex; color: rgb(255 244 220 / 0.3) }
+.stars span { display: flex }
+.stars :global(svg) { width: 1em; height: 1em }
+.is-earned { color: var(--gold) }
+.is-earned :global(svg) { fill: currentColor }
+
+.swatch { display: inline-flex; align-items: center; gap: 6px; white-space: nowrap }

@@ -1,0 +1,48 @@
+// The first screen, where the player picks a slide and hears what's wanted.
+import widgets/tabs
+import ../game
+import ../rules/jobs { Job, JobName, advice }
+import ./badges { StarRow, Swatch }
+
+pub view Briefing() {
+  <section class="sheet panel">
+    <hgroup>
+      <h1>"Polish as You Go"</h1>
+      <p>
+        "Skate the slide in polishing slippers, and scuff a shine where the chalk says. "
+        "Then blow the whistle, and see if the test dummies get down."
+      </p>
+    </hgroup>
+    <tabs.Tabs
+      id="jobs"
+      class="job-tabs"
+      aria-label="Slides"
+      items={JobName.all}
+      selected={game.shift.job.name}
+      on.select={game.choose(value)}
+    >
+      view label(name) {
+        <span class="job-number" aria-hidden="true">"{Int(name) + 1}"</span>
+        <span class="sr-only">{name.title}</span>
+        <StarRow stars={game.progress.stars(name)}/>
+      }
+    </tabs.Tabs>
+    <tabs.Panel id="jobs" class="job"><Orders job={game.shift.job}/></tabs.Panel>
+    <div class="actions">
+      <button class="primary" autofocus on.click={game.start()}>"Start the shift"</button>
+    </div>
+  </section>
+}
+
+view Orders(job: Job) {
+  <header>
+    <h2>{job.name.title}</h2>
+    <p class="eyebrow terms">
+      "{job.name.seconds} seconds · arrive below {job.name.speed_limit} km/h"
+    </p>
+  </header>
+  <p class="advice">"“{advice(job.name)}”"</p>
+  <p class="dummies">
+    for trousers in job.dummies { <Swatch trousers={trousers}/> }
+  </p>
+}

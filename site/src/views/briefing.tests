@@ -1,0 +1,53 @@
+import test_tabs { BrowserTab, css, role }
+import ../page_helpers { gauge, open_game, outcomes, polish_the_hump, start_game, whistle_and_skip }
+
+with test_tabs
+
+fn stars_on_tabs(tab: BrowserTab) -> List<Int> {
+  List.filled_by(6, i => tab.count(css("[role=tab]:nth-child({i + 1}) .is-earned")))
+}
+
+test "picking a slide shows its orders, and starts that slide" {
+  tab = open_game()
+  expect tab.texts(css(".terms")) == ["60 seconds · arrive below 18 km/h"]
+  tab.click(css("[role=tab]:nth-child(4)"))
+  expect tab.texts(css("h2")) == ["The Sea Serpent"]
+  expect tab.texts(css(".terms")) == ["65 seconds · arrive below 23 km/h"]
+  expect tab.texts(css(".swatch")) == ["Tracksuit", "Denim", "Damp trunks"]
+  tab.click("Start the shift")
+  expect gauge(tab, "clock") == "1:05"
+  whistle_and_skip(tab)
+  expect outcomes(tab) == ["Arrived at 13.9 km/h", "Stuck on hump 3", "Stuck on hump 1"]
+  tab.click("All slides")
+  expect stars_on_tabs(tab) == [0, 0, 0, 0, 0, 0]
+}
+
+test "passing on the first whistle earns three stars, and leads to the next slide" {
+  tab = start_game()
+  polish_the_hump(tab)
+  whistle_and_skip(tab)
+  expect tab.is_visible("Open for riders!") and tab.is_visible(role(:img, "3 stars"))
+  expect tab.is_visible("3 of 18 on the pier")
+  tab.click("Next slide")
+  expect tab.texts(css("h2")) == ["The Camel"] and stars_on_tabs(tab) == [3, 0, 0, 0, 0, 0]
+}
+
+test "passing on the second earns two, which are kept even if the page is left mid-ride" {
+  tab = start_game()
+  whistle_and_skip(tab)
+  tab.click("Touch it up")
+  polish_the_hump(tab)
+  tab.click("Whistle")
+  tab.reload()
+  expect tab.texts(css("h2")) == ["The Camel"] and stars_on_tabs(tab) == [2, 0, 0, 0, 0, 0]
+}
+
+test "saved stars are shown, and damaged ones are ignored" {
+  tab = open_game()
+  tab.store(:local, "progress", `{"best":[["tiddler",1],["camel",3],["kraken",2]]}`)
+  tab.reload()
+  expect tab.texts(css("h2")) == ["The Red Herring"] and stars_on_tabs(tab) == [1, 3, 0, 0, 2, 0]
+  tab.store(:local, "progress", `{"best":[["tiddler",9]]}`)
+  tab.reload()
+  expect tab.texts(css("h2")) == ["The Tiddler"] and stars_on_tabs(tab) == [0, 0, 0, 0, 0, 0]
+}
