@@ -64,3 +64,7 @@ button.primary:hover { background: #ffe08a }
 button.panel { border-radius: var(--radius); background: rgb(33 22 56 / 0.88) }
 button.panel:hover { background: #453266 }
 .tools { display: flex; gap: 6px; margin-inline-start: auto }
+
+@media (max-width: 600px) {
+  .top { flex-wrap: wrap }
+}

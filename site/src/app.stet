@@ -2,7 +2,7 @@
 import ./game
 import ./input { move_for }
 import ./views/briefing { Briefing }
-import ./views/dashboard { Gauges, Pads }
+import ./views/dashboard { Gauges, Pads, Plan }
 import ./views/report { Report }
 import ./views/stage { Stage }
 
@@ -25,6 +25,7 @@ view Page() {
     if game.is_on_the_job {
       <header class="top">
         <Gauges/>
+        <Plan/>
         <div class="tools">
           <button class="primary" on.click={game.blow_whistle()}>"Whistle"</button>
         </div>

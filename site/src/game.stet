@@ -20,8 +20,9 @@ pub var phase = Phase.briefing
 pub var shift = Shift(Job(@progress.next_job()))
 pub var input = Input()
 
-// The dummies' rides from the latest whistle, and how many seconds of them have played.
-pub var runs: List<Run> = []
+// The dummies' latest rides, and how many seconds of them have played. Until the first whistle,
+// these are on the untouched slide, which shows the player what's wrong with it.
+pub var runs = runs_on(@shift)
 pub var replay_time = 0.0
 
 // The part of a tick that has passed since the last whole one.
@@ -29,6 +30,8 @@ var spare_ticks = 0.0
 
 pub live is_on_the_job = @phase is :ready | :working
 
+pub live latest_rides = @runs.map(run => run.ride)
+live curtain_time = @runs.map(run => run.curtain_time()).max() else 0.0
 pub live have_ended = @runs.map(run => run.has_ended(@replay_time))
 
 // The rules know the verdict at the whistle, but the player isn't told until they've watched.
@@ -36,12 +39,12 @@ pub live verdict = if @phase == :judged { @shift.verdict() } else { none }
 
 pub fn choose(name: JobName) {
   @shift = Shift(Job(name))
-  @runs = []
+  send_dummies()
   @phase = :briefing
 }
 
 pub fn start() {
-  @shift = Shift(Job(@shift.job.name))
+  choose(@shift.job.name)
   get_ready()
 }
 
@@ -52,15 +55,13 @@ pub fn touch_up() {
 
 fn get_ready() {
   @input = Input()
-  @runs = []
   @phase = :ready
 }
 
 pub fn blow_whistle() {
   if not @is_on_the_job { return }
   @shift.blow_whistle()
-  @runs = List.filled_by(@shift.rides.size, i => Run(@shift.job.slide, @shift.rides[i], i))
-  @replay_time = 0.0
+  send_dummies()
   @phase = :watching
 
   // Saving now means that leaving in the middle of the ride loses nothing.
@@ -68,9 +69,19 @@ pub fn blow_whistle() {
   if stars > 0 { @saved.change(it => it.record(job, stars)) }
 }
 
+fn send_dummies() {
+  @runs = runs_on(@shift)
+  @replay_time = 0.0
+}
+
+fn runs_on(shift: Shift) -> List<Run> {
+  rides = if shift.is_working { shift.job.send_dummies(shift.surface) } else { shift.rides }
+  List.filled_by(rides.size, order => Run(shift.job.slide, rides[order], order))
+}
+
 pub fn skip_to_verdict() {
   if @phase != :watching { return }
-  @replay_time = @runs.map(run => run.curtain_time()).max() else 0.0
+  @replay_time = @curtain_time
   @phase = :judged
 }
 
@@ -84,15 +95,16 @@ pub fn release(source: Source) { @input.release(source) }
 
 pub fn advance(seconds: F64) {
   match @phase {
-    :briefing | :ready => {}
+    :ready => {}
     :working => work(seconds)
-    :watching | :judged => watch(seconds)
+    :briefing | :watching | :judged => watch(seconds)
   }
 }
 
 fn watch(seconds: F64) {
   @replay_time += seconds * replay_pace
-  if @runs.all(run => run.curtain_time() <= @replay_time) { @phase = :judged }
+  if @phase == :watching and @replay_time >= @curtain_time { @phase = :judged }
+  if @phase == :briefing and @replay_time >= @curtain_time + 5.0 { @replay_time = 0.0 }
 }
 
 // The rules run in ticks of one length, so they're the same at any frame rate.

@@ -109,6 +109,6 @@ fn afloat(x: F64, seconds: F64) -> Pose {
 
 // How far along the mat it has slid. Each dummy stops behind the one before.
 fn come_to_rest(speed: F64, order: Int, since: F64) -> F64 {
-  room = mat_length - 1.4 - 1.2 * F64(order)
+  room = mat_length - 2.2 - 1.1 * F64(order)
   room * (1.0 - (-since * speed / room).exp())
 }

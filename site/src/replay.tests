@@ -46,5 +46,5 @@ test "dummies that pass line up on the mat" {
   ride = run_on(slide, 3).ride
   poses = List.filled_by(5, order => Run(slide, ride, order).pose(slide, 60.0))
   expect poses.all(pose => pose.act == :cheering)
-  expect poses.map(pose => pose.x.to_fixed(1)) == ["7.1", "5.9", "4.7", "3.5", "2.3"]
+  expect poses.map(pose => pose.x.to_fixed(1)) == ["6.3", "5.2", "4.1", "3.0", "1.9"]
 }

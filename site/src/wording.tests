@@ -2,10 +2,7 @@ import ./rules/helpers { coated }
 import ./rules/slide { Slope }
 
 fn told(job: Job, coats: fn(Int) -> Int) -> List<Text> {
-  surface = coated(job.slide, coats)
-  job.dummies.map(
-    trousers => outcome(job, Ride(job.slide, surface, trousers, job.name.speed_limit))
-  )
+  job.send_dummies(coated(job.slide, coats)).map(ride => outcome(job, ride))
 }
 
 test "an outcome names the hump or the speed" {

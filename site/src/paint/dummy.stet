@@ -2,7 +2,7 @@
 import browser
 import math { pi }
 import ../replay { Act, Pose }
-import ../rules/ride { Trousers }
+import ../rules/ride { Ride, Trousers }
 import ./pen { Pen, Point, cream, disc, gold, ink, line, moved, oval, plate, polygon, red, ring }
 
 const plastic = "#ffd84d"
@@ -118,4 +118,11 @@ pub fn foreman(pen: Pen, x: F64, time: F64) {
     line(pen, "#f0b98d", 0.16, [(0.0, 1.5), (-0.25, 1.25), (-0.55, 1.3)])
     disc(pen, gold, (-0.3, 1.62), 0.07)
   })
+}
+
+// A pennant in the dummy's color, to plant where its ride went wrong.
+pub fn flag(pen: Pen, ride: Ride) {
+  if ride.ending == :passed { return }
+  line(pen, cream, 0.08, [(0.0, 0.3), (0.0, 1.7)])
+  polygon(pen, cloth_color(ride.trousers), [(0.0, 1.75), (0.85, 1.42), (0.0, 1.1)])
 }

@@ -2,9 +2,10 @@
 import browser
 import ../camera { Camera, Screen }
 import ../replay { Pose }
-import ../rules/ride { Trousers }
+import ../rules/ride { Ride, Trousers }
 import ../rules/shift { Shift }
-import ../rules/slide { meters }
+import ../rules/skater { Skater }
+import ../rules/slide { Slide, meters }
 import ./apprentice
 import ./backdrop
 import ./chute
@@ -12,26 +13,10 @@ import ./dummy
 import ./pen { Pen, moved }
 import ./pier
 
-// Gives the canvas a pixel for each of the screen's, up to two to a CSS pixel.
-pub fn fit(pen: Pen, screen: Screen) {
-  (canvas, density) = (pen.canvas, min(window.device_pixel_ratio, 2.0))
-  width = (screen.width * density).to_int_clamped(1, 8192)
-  height = (screen.height * density).to_int_clamped(1, 8192)
-  if canvas.width != width { canvas.width = width }
-  if canvas.height != height { canvas.height = height }
-  pen.set_transform(F64(width) / screen.width, 0, 0, F64(height) / screen.height, 0, 0)
-  pen.line_cap = :round
-  pen.line_join = :round
-}
+// Who's in the picture, and the rides whose endings are flagged.
+pub data Cast { skater: Skater, dummies: List<(Trousers, Pose)>, flagged: List<Ride> }
 
-pub fn draw(
-  pen: Pen,
-  screen: Screen,
-  camera: Camera,
-  shift: Shift,
-  dummies: [(Trousers, Pose)],
-  time: F64,
-) {
+pub fn draw(pen: Pen, screen: Screen, camera: Camera, shift: Shift, cast: Cast, time: F64) {
   fit(pen, screen)
   backdrop.draw(pen, screen, camera, time)
   moved(pen, (screen.width / 2.0, screen.height / 2.0), () => {
@@ -40,8 +25,29 @@ pub fn draw(
     (left, right) = camera.edges(screen)
     pier.draw(pen, shift.job, left, right, time)
     chute.draw(pen, shift.job, shift.surface, left, right, time)
-    dummy.foreman(pen, meters(shift.job.slide.length()) + 3.0, time)
-    if shift.is_working { apprentice.draw(pen, shift.job.slide, shift.skater, time) }
-    for (trousers, pose) in dummies { dummy.draw(pen, trousers, pose, time) }
+    people(pen, shift.job.slide, cast, time)
   })
+}
+
+fn people(pen: Pen, slide: Slide, cast: Cast, time: F64) {
+  for ride in cast.flagged {
+    x = meters(ride.reach())
+    moved(pen, (x, slide.height(x) + 0.2), () => dummy.flag(pen, ride))
+  }
+
+  dummy.foreman(pen, meters(slide.length()) + 3.0, time)
+  apprentice.draw(pen, slide, cast.skater, time)
+  for (trousers, pose) in cast.dummies { dummy.draw(pen, trousers, pose, time) }
+}
+
+// Gives the canvas a pixel for each of the screen's, up to two to a CSS pixel.
+fn fit(pen: Pen, screen: Screen) {
+  (canvas, density) = (pen.canvas, min(window.device_pixel_ratio, 2.0))
+  width = (screen.width * density).to_int_clamped(1, 8192)
+  height = (screen.height * density).to_int_clamped(1, 8192)
+  if canvas.width != width { canvas.width = width }
+  if canvas.height != height { canvas.height = height }
+  pen.set_transform(F64(width) / screen.width, 0, 0, F64(height) / screen.height, 0, 0)
+  pen.line_cap = :round
+  pen.line_join = :round
 }

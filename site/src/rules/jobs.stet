@@ -1,7 +1,7 @@
 // The six slides on the pier, and what the foreman wants done to each.
-import ./ride { SpeedLimit, Trousers }
+import ./ride { Ride, SpeedLimit, Trousers }
 import ./slide { Slide, Slope }
-import ./surface { Coats }
+import ./surface { Coats, Surface }
 
 pub table JobName | title: Str        | seconds: Int | speed_limit: SpeedLimit {
   tiddler         | "The Tiddler"     | 60           | 18
@@ -95,4 +95,8 @@ fn dull(from: Int, to: Int) -> Mark { Mark { from, to, coats: 0 } }
 // The coats that the chalk asks for on a panel.
 pub fn Job.coats_wanted(self, panel: Int) -> Coats {
   @marks.first_where(mark => mark.from <= panel < mark.to)?.coats else 0
+}
+
+pub fn Job.send_dummies(self, surface: Surface) -> List<Ride> {
+  @dummies.map(trousers => Ride(@slide, surface, trousers, @name.speed_limit))
 }

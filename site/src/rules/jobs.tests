@@ -1,9 +1,8 @@
 import ./helpers { coated }
-import ./ride { Ending, Ride }
+import ./ride { Ending }
 
 fn endings(job: Job, coats: fn(Int) -> Int) -> List<Ending> {
-  surface = coated(job.slide, coats)
-  job.dummies.map(trousers => Ride(job.slide, surface, trousers, job.name.speed_limit).ending)
+  job.send_dummies(coated(job.slide, coats)).map(ride => ride.ending)
 }
 
 fn passes(job: Job, coats: fn(Int) -> Int) -> Bool {

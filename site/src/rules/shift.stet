@@ -96,8 +96,7 @@ pub fn Shift.blow_whistle(edit self) {
   claim not @is_working and @surface == old @surface
 
   if not @is_working { return }
-  limit = @job.name.speed_limit
-  @rides = @job.dummies.map(trousers => Ride(@job.slide, @surface, trousers, limit))
+  @rides = @job.send_dummies(@surface)
   @whistles_blown += 1
   @is_working = false
 }

@@ -6,6 +6,9 @@
 .underfoot { width: 5.2rem }
 .is-urgent dd { color: var(--coral) }
 
+.plan { flex: 0 1 362px; min-width: 0 }
+.plan canvas { display: block; width: 100% }
+
 .pads { display: flex; gap: 8px; width: min(100%, 34rem) }
 
 .pad {
@@ -37,4 +40,5 @@
   .gauges { gap: 10px; padding: 6px 12px }
   .gauges dd { font-size: 1.15rem }
   .underfoot { width: 4rem }
+  .plan { flex-basis: 100%; order: 1 }
 }

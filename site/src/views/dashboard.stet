@@ -1,7 +1,9 @@
 // What's on the screen while the apprentice works: her gauges, and the buttons to skate with.
+import browser
 import icons { Icon }
 import ../game
 import ../input { Move }
+import ../paint/plan
 import ../rules/surface { Coats }
 
 table shine_name(coats: Coats) -> Str {
@@ -29,6 +31,26 @@ pub view Gauges() {
       <dd>{shine_name(@coats)}</dd>
     </div>
   </dl>
+}
+
+pub view Plan() {
+  <div class="plan panel">
+    <canvas
+      width={plan.width}
+      height={plan.height}
+      role="img"
+      aria-label="Plan of the whole slide"
+      on.mount={await paint_plan(element)}
+    ></canvas>
+  </div>
+}
+
+fn paint_plan(canvas: HTMLCanvasElement) {
+  pen = canvas.get_context("2d") else return
+  loop {
+    plan.draw(pen, game.shift, game.latest_rides)
+    _ = await Window.next_frame()
+  }
 }
 
 pub view Pads() {

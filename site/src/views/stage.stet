@@ -2,9 +2,8 @@
 import browser
 import ../camera { Camera, Screen }
 import ../game
-import ../paint/scene
-import ../replay { Pose }
-import ../rules/ride { Trousers }
+import ../paint/scene { Cast }
+import ../rules/skater { Skater }
 
 // A hidden tab gets no frames, so a long gap counts as this many seconds.
 const longest_frame = 0.25
@@ -29,7 +28,7 @@ fn animate(canvas: HTMLCanvasElement) {
     game.advance(seconds)
     screen = current_screen()
     camera.approach(wanted_view(screen), seconds)
-    scene.draw(pen, screen, camera, game.shift, dummies(), now / 1000.0)
+    scene.draw(pen, screen, camera, game.shift, cast(), now / 1000.0)
   }
 }
 
@@ -47,8 +46,18 @@ fn wanted_view(screen: Screen) -> Camera {
   }
 }
 
-fn dummies() -> List<(Trousers, Pose)> {
-  game.runs.map(run => (run.ride.trousers, run.pose(game.shift.job.slide, game.replay_time)))
+fn cast() -> Cast {
+  (slide, time) = (game.shift.job.slide, game.replay_time)
+  if game.is_on_the_job {
+    return Cast { skater: game.shift.skater, dummies: [], flagged: game.latest_rides }
+  }
+
+  // While the dummies ride, she watches from the far end of the mat.
+  Cast {
+    skater: Skater { place: slide.length() + 6500, facing: :back },
+    dummies: game.runs.map(run => (run.ride.trousers, run.pose(slide, time))),
+    flagged: game.runs.filter(run => run.has_ended(time)).map(run => run.ride),
+  }
 }
 
 fn dummies_to_watch() -> List<(F64, F64)> {

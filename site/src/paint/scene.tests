@@ -1,0 +1,66 @@
+import test_tabs { BrowserTab, role, wait }
+import ../page_helpers { open_game, polish_the_hump, start_game, whistle_and_skip }
+import ../rules/jobs { Job }
+
+with test_tabs
+
+fn hex_at(tab: BrowserTab, canvas: Str, x: F64, y: F64) -> Text {
+  color = tab.color_at(role(:img, canvas), x, y)
+  "#{color.r.hex(2)}{color.g.hex(2)}{color.b.hex(2)}"
+}
+
+// The color at a place on the first slide, once the camera has pulled back to show all of it.
+// `above` is in meters from the middle of the surface.
+fn scene_color(tab: BrowserTab, x: F64, above: F64) -> Text {
+  (screen, slide) = (Screen { width: 900.0, height: 600.0 }, Job(:tiddler).slide)
+  camera = Camera.overview(screen, slide)
+  y = camera.screen_y(screen, slide.height(x) + above)
+  hex_at(tab, "The slide", 450.0 + (x - camera.x) * camera.scale, y)
+}
+
+// The plan's 672 pixels of slide start 24 from its left, and it's shown at half size.
+fn plan_color(tab: BrowserTab, x: F64, above: F64) -> Text {
+  y = 100.0 - 70.0 * Job(:tiddler).slide.height(x) / 8.4 - above
+  hex_at(tab, "Plan of the whole slide", (24.0 + 672.0 * x / 33.0) / 2.0, y / 2.0)
+}
+
+// The coats that `polish_the_hump` leaves on each panel.
+const polished = "0000000011122210000000"
+
+table coats_colored(color: Str) -> Str {
+  "#8b6f6b" => "0"
+  "#d1833f" => "1"
+  "#ffc23d" => "2"
+  else      => "?"
+}
+
+fn middle_of(panel: Int) -> F64 { F64(panel) * 1.5 + 0.75 }
+
+test "the plan shows the coats on every panel" {
+  tab = start_game()
+  polish_the_hump(tab)
+  colors = List.filled_by(22, panel => plan_color(tab, middle_of(panel), -2.0))
+  expect colors.map(color => Text(coats_colored(color))).join("") == polished
+}
+
+test "the slide lights a bulb for each coat" {
+  tab = start_game()
+  polish_the_hump(tab)
+  whistle_and_skip(tab)
+  wait(4s)
+  lit = List.filled_by(22, panel => {
+    [-0.4, 0.0, 0.4].count(bulb => scene_color(tab, middle_of(panel) + bulb, -0.77) == "#fff6c2")
+  })
+
+  expect lit.map(count => "{count}").join("") == polished
+  expect [5, 9, 12].map(panel => scene_color(tab, middle_of(panel), -0.33))
+    == ["#8b6f6b", "#d1833f", "#ffc23d"]
+}
+
+test "on the first screen, a flag goes up where denim sticks on the untouched hump" {
+  tab = open_game()
+  wait(3s)
+  expect scene_color(tab, 18.55, 1.64) != "#4f8cf0"
+  wait(5s)
+  expect scene_color(tab, 18.55, 1.64) == "#4f8cf0"
+}
