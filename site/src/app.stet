@@ -2,7 +2,7 @@
 import ./game
 import ./input { move_for }
 import ./views/briefing { Briefing }
-import ./views/dashboard { Gauges, Pads, Plan }
+import ./views/dashboard { Coach, Gauges, Pads, Plan }
 import ./views/report { Report }
 import ./views/stage { Stage }
 
@@ -30,7 +30,7 @@ view Page() {
           <button class="primary" on.click={game.blow_whistle()}>"Whistle"</button>
         </div>
       </header>
-      <footer class="bottom"><Pads/></footer>
+      <footer class="bottom"><Coach/><Pads/></footer>
     } else if game.phase != :briefing {
       <Report/>
     } else {

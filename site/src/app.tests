@@ -13,10 +13,10 @@ test "the page opens on an evening sky" {
 test "the clock waits for her first move" {
   tab = start_game()
   wait(3s)
-  expect gauge(tab, "clock") == "1:00"
+  expect gauge(tab, "clock") == "1:00" and tab.is_visible("The clock waits until you move.")
   tab.press("space")
   wait(2500ms)
-  expect gauge(tab, "clock") == "0:58"
+  expect gauge(tab, "clock") == "0:58" and tab.is_visible("Skate to the yellow chalk.")
 }
 
 test "a tap of Space gives the panel underfoot one coat" {

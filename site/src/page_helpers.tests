@@ -38,7 +38,7 @@ pub fn polish_everything(tab: BrowserTab) {
 
 // Follows the chalk on the first slide: over the hump, and back again.
 pub fn polish_the_hump(tab: BrowserTab) {
-  hold(tab, "right", 2400ms)
+  hold(tab, "right", 2500ms)
   tab.key_down("space")
   hold(tab, "right", 1900ms)
   hold(tab, "left", 3s)

@@ -35,7 +35,7 @@ pub type Posture =
 // `place` is where her slippers are. `speed` is along the slide, or along the ground if she's in
 // the air.
 pub data Skater {
-  place: Int = 750,
+  place: Int = 450,
   speed: F64 = 0.0,
   facing: Direction = :onward,
   posture: Posture = :upright,

@@ -9,6 +9,9 @@
 .plan { flex: 0 1 362px; min-width: 0 }
 .plan canvas { display: block; width: 100% }
 
+.tip { margin: 0; padding: 5px 14px; font-size: 1rem; text-align: center }
+.is-good-news { background: var(--mint); color: var(--ink); font-weight: 700 }
+
 .pads { display: flex; gap: 8px; width: min(100%, 34rem) }
 
 .pad {

@@ -1,6 +1,7 @@
 // What's on the screen while the apprentice works: her gauges, and the buttons to skate with.
 import browser
 import icons { Icon }
+import ../coach { Tip, tip_for }
 import ../game
 import ../input { Move }
 import ../paint/plan
@@ -51,6 +52,12 @@ fn paint_plan(canvas: HTMLCanvasElement) {
     plan.draw(pen, game.shift, game.latest_rides)
     _ = await Window.next_frame()
   }
+}
+
+pub view Coach() {
+  live tip = if game.phase == :ready { Tip.push_off } else { tip_for(game.shift) }
+
+  <p class="tip panel" class.is-good-news={@tip == :finished}>{@tip.text}</p>
 }
 
 pub view Pads() {

@@ -1,0 +1,45 @@
+// The foreman's running advice while the apprentice works.
+import ./rules/shift { Shift }
+import ./rules/surface { panel_at }
+
+pub table Tip | text: Str {
+  push_off    | "The clock waits until you move."
+  find_chalk  | "Skate to the yellow chalk."
+  scuff_here  | "Hold Scuff along the yellow chalk."
+  come_back   | "One coat a pass. Turn back for another."
+  enough      | "That's enough coats here."
+  your_call   | "Shine this stretch. How much is up to you."
+  keep_dull   | "No scuffing on the blue chalk."
+  crouch      | "Slippery, isn't it? Crouch to gather speed."
+  airborne    | "You can't polish from up there!"
+  brake       | "Oof. Push the other way to brake."
+  finished    | "That's all the chalk. Blow the whistle!"
+}
+
+pub fn tip_for(shift: Shift) -> Tip {
+  (job, skater) = (shift.job, shift.skater)
+  if skater.posture is :sprawled(_) { return :brake }
+  if skater.posture is :airborne(_, _) { return :airborne }
+  if job.shows_coats and is_chalk_covered(shift) { return :finished }
+  if is_slipping(shift) { return :crouch }
+
+  panel = panel_at(skater.place)
+  mark = job.marks.first_where(mark => mark.from <= panel < mark.to) else return :find_chalk
+  if mark.coats == 0 { return :keep_dull }
+  if not job.shows_coats { return :your_call }
+  if shift.coats_underfoot() >= mark.coats { return :enough }
+  if shift.just_polished == some(panel) { :come_back } else { :scuff_here }
+}
+
+fn is_chalk_covered(shift: Shift) -> Bool {
+  shift.surface.coats.size.all_below(i => shift.surface.coats[i] >= shift.job.coats_wanted(i))
+}
+
+// She's facing up a shiny slope, and barely getting anywhere.
+fn is_slipping(shift: Shift) -> Bool {
+  (skater, sign) = (shift.skater, shift.skater.facing.sign())
+  shift.coats_underfoot() >= 2
+    and skater.posture != :crouching
+    and shift.job.slide.contour(skater.x()).gradient * sign > 0.2
+    and skater.speed * sign < 1.5
+}
