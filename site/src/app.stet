@@ -1,13 +1,21 @@
 // Polish as You Go: a game of tuning a giant slide while skating on it.
+import widgets/shortcuts
+import widgets/tooltips { Tooltips }
+import ./commands
 import ./game
 import ./input { move_for }
 import ./views/briefing { Briefing }
-import ./views/dashboard { Coach, Gauges, Pads, Plan }
+import ./views/dashboard { Coach, Gauges, Pads, Plan, Tools }
+import ./views/help { Help }
 import ./views/report { Report }
 import ./views/stage { Stage }
 
+var listener = shortcuts.Listener()
+
 fn key_down(event: KeyEvent) {
-  if not game.is_on_the_job or event.ctrl or event.meta or event.alt { return }
+  if not game.is_on_the_job { return }
+  if @listener.press(event, commands.all) is some(action) { return commands.run(action) }
+  if event.ctrl or event.meta or event.alt { return }
   move = move_for(event.code) else return
   event.prevent_default()
   game.press(:key(event.code), move)
@@ -23,18 +31,14 @@ view Page() {
   <main class="dark" on.keydown={key_down(event)} on.keyup={key_up(event)}>
     <Stage/>
     if game.is_on_the_job {
-      <header class="top">
-        <Gauges/>
-        <Plan/>
-        <div class="tools">
-          <button class="primary" on.click={game.blow_whistle()}>"Whistle"</button>
-        </div>
-      </header>
+      <header class="top"><Gauges/><Plan/><Tools/></header>
       <footer class="bottom"><Coach/><Pads/></footer>
-    } else if game.phase != :briefing {
-      <Report/>
-    } else {
+    } else if game.phase == :briefing {
       <Briefing/>
+    } else {
+      <Report/>
     }
+    if game.shows_help { <Help/> }
+    <Tooltips/>
   </main>
 }

@@ -10,7 +10,7 @@ import ./rules/skater { ticks_per_second }
 // The dummies are shown a little faster than life.
 const replay_pace = 1.3
 
-// The clock waits at `ready` until the apprentice first moves.
+// The clock waits at `ready` until the apprentice moves, both at the start and after a pause.
 pub type Phase = briefing | ready | working | watching | judged
 
 live saved = storage.slot("progress", Progress {})
@@ -19,6 +19,7 @@ pub live progress = @saved.value
 pub var phase = Phase.briefing
 pub var shift = Shift(Job(@progress.next_job()))
 pub var input = Input()
+pub var shows_help = false
 
 // The dummies' latest rides, and how many seconds of them have played. Until the first whistle,
 // these are on the untouched slide, which shows the player what's wrong with it.
@@ -40,6 +41,7 @@ pub live verdict = if @phase == :judged { @shift.verdict() } else { none }
 pub fn choose(name: JobName) {
   @shift = Shift(Job(name))
   send_dummies()
+  @shows_help = false
   @phase = :briefing
 }
 
@@ -56,6 +58,17 @@ pub fn touch_up() {
 fn get_ready() {
   @input = Input()
   @phase = :ready
+}
+
+pub fn open_help() {
+  pause()
+  @shows_help = true
+}
+
+pub fn close_help() { @shows_help = false }
+
+fn pause() {
+  if @is_on_the_job { get_ready() }
 }
 
 pub fn blow_whistle() {
@@ -86,7 +99,7 @@ pub fn skip_to_verdict() {
 }
 
 pub fn press(take source: Source, move: Move) {
-  if not @is_on_the_job { return }
+  if not @is_on_the_job or @shows_help { return }
   @input.press(source, move)
   @phase = :working
 }
@@ -118,10 +131,10 @@ fn work(seconds: F64) {
   if not @shift.is_working { blow_whistle() }
 }
 
-// A key that's let go in another window is never reported.
-task let_go_on_leaving {
+// This also lets go of the keys, since one that comes up in another window is never reported.
+task pause_on_leaving {
   loop {
     await Window.wait_for(["blur"])
-    @input = Input()
+    pause()
   }
 }

@@ -30,6 +30,7 @@ pub view Briefing() {
     <tabs.Panel id="jobs" class="job"><Orders job={game.shift.job}/></tabs.Panel>
     <div class="actions">
       <button class="primary" autofocus on.click={game.start()}>"Start the shift"</button>
+      <button on.click={game.open_help()}>"How to play"</button>
     </div>
   </section>
 }

@@ -54,6 +54,29 @@ fn paint_plan(canvas: HTMLCanvasElement) {
   }
 }
 
+pub view Tools() {
+  <div class="tools">
+    <button
+      class="primary"
+      data-tip="Send the dummies down"
+      data-tip-keys="T"
+      on.click={game.blow_whistle()}
+    >
+      <Icon name={icons.megaphone}/>
+      "Whistle"
+    </button>
+    <button
+      class="icon panel"
+      aria-label="Pause"
+      data-tip="Pause"
+      data-tip-keys="Esc"
+      on.click={game.open_help()}
+    >
+      <Icon name={icons.pause}/>
+    </button>
+  </div>
+}
+
 pub view Coach() {
   live tip = if game.phase == :ready { Tip.push_off } else { tip_for(game.shift) }
 

@@ -1,0 +1,8 @@
+.help { width: min(33rem, 100% - 2 * var(--edge)); border: 1px solid var(--hairline); background: #261a40; color: var(--cream) }
+h2 { margin: 0 0 10px; font: 700 1.6rem / 1.25 var(--font-heading) }
+ul { display: grid; gap: 8px; padding: 0; list-style: none }
+li { margin: 0 }
+b { color: var(--gold) }
+.help :global(kbd) { border-color: var(--faint); border-radius: 5px; color: var(--cream) }
+.help :global(kbd.shortcut) { border: 0 }
+.help :global(dl > *) { border-color: var(--hairline) }

@@ -1,0 +1,52 @@
+// The instructions, which are also the pause screen.
+import widgets/dialog { Dialog }
+import widgets/shortcuts
+import ../commands
+import ../game
+import ../rules/shift { overtime_seconds }
+
+pub view Help() {
+  live title = if game.is_on_the_job { "Paused" } else { "How to play" }
+
+  <Dialog class="help" aria-label={@title} on.close={game.close_help()}>
+    <h2>{@title}</h2>
+    <ul>
+      <li>
+        <b>"Skate"</b> " with " <kbd>"←"</kbd> " " <kbd>"→"</kbd> ", and " <b>"crouch"</b> " with "
+        <kbd>"↓"</kbd> " to gather speed. A, D and S work too."
+      </li>
+      <li>
+        <b>"Scuff"</b>
+        " with "
+        <kbd>"Space"</kbd>
+        ". Each panel takes one coat a pass, up to three, "
+        "and lights a bulb for each. Polish never comes off, and it's as slippery for you as for them."
+      </li>
+      <li>
+        <b>"The chalk"</b>
+        " is yellow where riders need a shine, and blue where they need slowing. "
+        "Flags show where the dummies last came to grief."
+      </li>
+      <li>
+        <b>"A dummy passes"</b>
+        " if it reaches the end without leaving the slide, and arrives below "
+        "the speed on the sign."
+      </li>
+      <li>
+        <b>"You have three whistles,"</b>
+        " and each one that fails costs a star. If the dummies only "
+        "stuck, you get at least {overtime_seconds} seconds to touch up."
+      </li>
+    </ul>
+    <shortcuts.Sheet commands={commands.all}/>
+    <div class="actions">
+      <button class="primary" autofocus on.click={game.close_help()}>
+        if game.is_on_the_job { "Back to work" } else { "Got it" }
+      </button>
+      if game.is_on_the_job {
+        <button on.click={game.start()}>"Start over"</button>
+        <button on.click={game.choose(game.shift.job.name)}>"All slides"</button>
+      }
+    </div>
+  </Dialog>
+}

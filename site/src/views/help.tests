@@ -1,0 +1,72 @@
+import test_tabs { role, wait }
+import ../page_helpers { gauge, open_game, start_game }
+
+with test_tabs
+
+test "the instructions open from the first screen, and close again" {
+  tab = open_game()
+  tab.click("How to play")
+  expect tab.is_visible(role(:dialog, "How to play")) and not tab.is_visible("Start over")
+  tab.click("Got it")
+  expect not tab.is_visible(role(:dialog))
+}
+
+test "a pause stops the clock and lets go of the keys, until she moves again" {
+  tab = start_game()
+  tab.key_down("right")
+  wait(1500ms)
+  tab.press("escape")
+  tab.key_up("right")
+  expect tab.is_visible(role(:dialog, "Paused"))
+  speed = gauge(tab, "speed")
+  tab.press("left")
+  tab.press("t")
+  wait(2s)
+  tab.press("escape")
+  wait(2s)
+  expect not tab.is_visible(role(:dialog)) and tab.attribute("Onward", "aria-pressed") == "false"
+  expect gauge(tab, "clock") == "0:59" and gauge(tab, "speed") == speed
+  tab.press("left")
+  wait(1s)
+  expect gauge(tab, "clock") == "0:58"
+}
+
+test "leaving the tab pauses the shift" {
+  tab = start_game()
+  tab.key_down("right")
+  wait(500ms)
+  tab.hide()
+  wait(1s)
+  tab.show()
+  wait(2s)
+  expect gauge(tab, "clock") == "1:00" and tab.attribute("Onward", "aria-pressed") == "false"
+}
+
+test "the pause screen can start over, or go back to the slides" {
+  tab = start_game()
+  tab.press("space")
+  wait(1500ms)
+  tab.click("Pause")
+  tab.click("Start over")
+  expect gauge(tab, "underfoot") == "Dull" and gauge(tab, "clock") == "1:00"
+  tab.click("Pause")
+  tab.click("All slides")
+  expect tab.is_visible("Start the shift") and not tab.is_visible(role(:dialog))
+}
+
+test "Space scuffs after a pause, and doesn't press the button that has the focus" {
+  tab = start_game()
+  tab.click("Pause")
+  tab.click("Back to work")
+  tab.press("space")
+  wait(200ms)
+  expect gauge(tab, "underfoot") == "Buffed" and not tab.is_visible(role(:dialog))
+}
+
+test "T blows one whistle however often it's pressed, and none before the shift" {
+  tab = open_game()
+  tab.press("t")
+  tab.click("Start the shift")
+  for _ in 0..3 { tab.press("t") }
+  expect tab.is_visible("The Tiddler · whistle 1 of 3")
+}
