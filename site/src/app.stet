@@ -13,9 +13,8 @@ import ./views/stage { Stage }
 var listener = shortcuts.Listener()
 
 fn key_down(event: KeyEvent) {
-  if not game.is_on_the_job { return }
   if @listener.press(event, commands.all) is some(action) { return commands.run(action) }
-  if event.ctrl or event.meta or event.alt { return }
+  if not game.is_on_the_job or event.ctrl or event.meta or event.alt { return }
   move = move_for(event.code) else return
   event.prevent_default()
   game.press(:key(event.code), move)

@@ -6,6 +6,9 @@ import ./rules/jobs { Job, JobName }
 import ./rules/progress { Progress }
 import ./rules/shift { Shift }
 import ./rules/skater { ticks_per_second }
+import ./rules/slide { meters }
+import ./sound
+import ./sparks
 
 // The dummies are shown a little faster than life.
 const replay_pace = 1.3
@@ -76,6 +79,7 @@ pub fn blow_whistle() {
   @shift.blow_whistle()
   send_dummies()
   @phase = :watching
+  sound.play(:whistle)
 
   // Saving now means that leaving in the middle of the ride loses nothing.
   (job, stars) = (@shift.job.name, @shift.stars())
@@ -110,14 +114,25 @@ pub fn advance(seconds: F64) {
   match @phase {
     :ready => {}
     :working => work(seconds)
-    :briefing | :watching | :judged => watch(seconds)
+    :watching => watch(seconds)
+    :judged => @replay_time += seconds * replay_pace
+    :briefing =>
+      @replay_time = (@replay_time + seconds * replay_pace).floor_mod(@curtain_time + 5.0)
   }
+
+  sparks.advance(seconds)
 }
 
 fn watch(seconds: F64) {
+  before = @replay_time
   @replay_time += seconds * replay_pace
-  if @phase == :watching and @replay_time >= @curtain_time { @phase = :judged }
-  if @phase == :briefing and @replay_time >= @curtain_time + 5.0 { @replay_time = 0.0 }
+  for run in @runs {
+    if run.has_ended(@replay_time) and not run.has_ended(before) {
+      sound.play(:ride(run.ride.ending))
+    }
+  }
+
+  if @replay_time >= @curtain_time { @phase = :judged }
 }
 
 // The rules run in ticks of one length, so they're the same at any frame rate.
@@ -125,10 +140,39 @@ fn work(seconds: F64) {
   @spare_ticks += seconds * F64(ticks_per_second)
   while @spare_ticks >= 1.0 {
     @spare_ticks -= 1.0
-    _ = @shift.tick(@input.next_controls())
+    tick()
   }
 
   if not @shift.is_working { blow_whistle() }
+}
+
+fn tick() {
+  was_down = @shift.skater.posture is :sprawled(_)
+  seconds_before = @shift.seconds_left()
+  polished = @shift.tick(@input.next_controls())
+
+  (x, y) = (@shift.skater.x(), @shift.skater.height(@shift.job.slide))
+  if polished is not none {
+    sound.play(:coat(@shift.coats_underfoot()))
+    sparks.glitter(x, y)
+  }
+
+  if not was_down and @shift.skater.posture is :sprawled(_) {
+    sound.play(:tumble)
+    sparks.dust(x, y)
+  }
+
+  if @shift.seconds_left() < seconds_before <= 6 { sound.play(:tick) }
+}
+
+task celebrate {
+  run while @verdict == some(:approved)
+
+  sound.play(:fanfare)
+  for _ in 0..4 * @shift.stars() {
+    sparks.firework(meters(@shift.job.slide.length()), @shift.job.slide.height(0.0))
+    await sleep(400ms)
+  }
 }
 
 // This also lets go of the keys, since one that comes up in another window is never reported.

@@ -6,11 +6,12 @@ import ../rules/ride { Ride, Trousers }
 import ../rules/shift { Shift }
 import ../rules/skater { Skater }
 import ../rules/slide { Slide, meters }
+import ../sparks
 import ./apprentice
 import ./backdrop
 import ./chute
 import ./dummy
-import ./pen { Pen, moved }
+import ./pen { Pen, moved, twinkle }
 import ./pier
 
 // Who's in the picture, and the rides whose endings are flagged.
@@ -26,6 +27,10 @@ pub fn draw(pen: Pen, screen: Screen, camera: Camera, shift: Shift, cast: Cast, 
     pier.draw(pen, shift.job, left, right, time)
     chute.draw(pen, shift.job, shift.surface, left, right, time)
     people(pen, shift.job.slide, cast, time)
+    for spark in sparks.all {
+      size = spark.size * min(spark.seconds_left * 2.5, 1.0)
+      twinkle(pen, "hsl({spark.hue} 100% 80%)", (spark.x, spark.y), size)
+    }
   })
 }
 

@@ -1,9 +1,11 @@
 // The instructions, which are also the pause screen.
+import icons { Icon }
 import widgets/dialog { Dialog }
 import widgets/shortcuts
 import ../commands
 import ../game
 import ../rules/shift { overtime_seconds }
+import ../sound
 
 pub view Help() {
   live title = if game.is_on_the_job { "Paused" } else { "How to play" }
@@ -47,6 +49,10 @@ pub view Help() {
         <button on.click={game.start()}>"Start over"</button>
         <button on.click={game.choose(game.shift.job.name)}>"All slides"</button>
       }
+      <button aria-pressed={not sound.is_muted} on.click={sound.toggle()}>
+        <Icon name={if sound.is_muted { icons.volume_x } else { icons.volume_2 }}/>
+        "Sound"
+      </button>
     </div>
   </Dialog>
 }

@@ -70,3 +70,13 @@ test "T blows one whistle however often it's pressed, and none before the shift"
   for _ in 0..3 { tab.press("t") }
   expect tab.is_visible("The Tiddler · whistle 1 of 3")
 }
+
+test "the sound is switched by M or by its button, and the choice is kept" {
+  tab = start_game()
+  tab.press("m")
+  tab.reload()
+  tab.click("How to play")
+  expect tab.attribute("Sound", "aria-pressed") == "false"
+  tab.click("Sound")
+  expect tab.attribute("Sound", "aria-pressed") == "true"
+}

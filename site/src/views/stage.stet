@@ -28,7 +28,10 @@ fn animate(canvas: HTMLCanvasElement) {
     game.advance(seconds)
     screen = current_screen()
     camera.approach(wanted_view(screen), seconds)
-    scene.draw(pen, screen, camera, game.shift, cast(), now / 1000.0)
+
+    // The picture's own clock only drives decoration, so it can stand still for those who ask.
+    time = if Window.matches_media("(prefers-reduced-motion: reduce)") { 0.0 } else { now / 1000.0 }
+    scene.draw(pen, screen, camera, game.shift, cast(), time)
   }
 }
 
