@@ -68,3 +68,8 @@ button.panel:hover { background: #453266 }
 @media (max-width: 600px) {
   .top { flex-wrap: wrap }
 }
+
+@media (max-height: 520px) {
+  .sheet { gap: 8px; width: min(24rem, 100% - 2 * var(--edge)); padding: 12px 14px; font-size: 0.8rem }
+  .sheet .eyebrow { font-size: 0.75rem }
+}

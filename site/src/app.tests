@@ -1,4 +1,4 @@
-import test_tabs { role, wait }
+import test_tabs { BrowserTab, open_blank_tab, role, wait }
 import ./page_helpers { gauge, hold, open_game, start_game }
 
 with test_tabs
@@ -63,4 +63,32 @@ test "a mouse button that's let go away from its pad still lets go" {
   expect tab.attribute("Crouch", "aria-pressed") == "true"
   tab.pointer_up()
   expect tab.attribute("Crouch", "aria-pressed") == "false"
+}
+
+fn is_on_screen(tab: BrowserTab, target: Str, width: Int, height: Int) -> Bool {
+  box = tab.bounding_box(target)
+  0.0 <= box.x
+    and box.x + box.width <= F64(width)
+    and 0.0 <= box.y
+    and box.y + box.height <= F64(height)
+}
+
+test "the controls fit on a phone, either way up" {
+  (width, height) = each((360, 700), (800, 370))
+  tab = open_blank_tab()
+  tab.add_touch_screen()
+  tab.resize(width, height)
+  tab.visit("/")
+  tab.set_frame_rate(4)
+  expect ["Start the shift", "How to play"].all(label => is_on_screen(tab, label, width, height))
+  tab.tap("Start the shift")
+  labels = ["Back", "Onward", "Crouch", "Scuff", "Whistle", "Pause"]
+  expect labels.all(label => is_on_screen(tab, label, width, height))
+}
+
+test "pressing things at random breaks nothing" {
+  set_time_limit(120s)
+  tab = start_game()
+  tab.set_frame_rate(1)
+  tab.run_random_steps(60)
 }

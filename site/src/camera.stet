@@ -19,9 +19,19 @@ pub data Camera { x: F64, y: F64, scale: F64 }
 pub fn Camera.overview(screen: Screen, slide: Slide) -> Camera {
   (left, right) = (-5.0, meters(slide.length()) + mat_length + 6.0)
   bottom = sea_level - 1.5
-  scale = min(screen.width / (right - left), screen.height / (slide.height(0.0) + 7.0 - bottom))
-  margin = screen.height * 0.04
-  Camera { x: (left + right) / 2.0, y: bottom + (screen.height / 2.0 - margin) / scale, scale }
+  width = screen.width - room_for_card(screen)
+  scale = min(width / (right - left), screen.height / (slide.height(0.0) + 7.0 - bottom))
+  margin = screen.height * (if screen.height > width { 0.1 } else { 0.04 })
+  Camera {
+    x: (left + right) / 2.0 + room_for_card(screen) / 2.0 / scale,
+    y: bottom + (screen.height / 2.0 - margin) / scale,
+    scale,
+  }
+}
+
+// A phone on its side has too little sky, so the card goes beside the slide. style.css sizes it.
+fn room_for_card(screen: Screen) -> F64 {
+  if screen.height <= 520.0 and screen.width > 700.0 { 380.0 } else { 0.0 }
 }
 
 pub fn Camera.screen_y(self, screen: Screen, y: F64) -> F64 {

@@ -30,3 +30,7 @@ header { display: flex; flex-wrap: wrap; align-items: baseline; justify-content:
 header h2 { font-size: 1.2rem }
 .advice { min-height: 2lh; font-style: italic }
 .dummies { display: flex; flex-wrap: wrap; gap: 2px 12px; color: var(--faint); font-size: 0.8rem }
+
+@media (max-height: 520px) {
+  h1 { margin-bottom: 2px; font-size: 1.5rem }
+}

@@ -45,3 +45,8 @@
   .underfoot { width: 4rem }
   .plan { flex-basis: 100%; order: 1 }
 }
+
+/* On a phone that's on its side, the tip goes between the thumbs. */
+@media (pointer: coarse) and (max-height: 520px) and (min-width: 660px) {
+  .tip { position: absolute; bottom: 0; max-width: calc(100% - 26rem); font-size: 0.85rem }
+}
