@@ -50,6 +50,9 @@ pub fn choose(name: JobName) {
 
 pub fn start() {
   choose(@shift.job.name)
+
+  // Some browsers only allow sound if the first one comes straight from a click.
+  sound.play(:tick)
   get_ready()
 }
 

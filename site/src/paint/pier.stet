@@ -2,7 +2,7 @@
 import ../camera { deck_height, mat_length, sea_level }
 import ../rules/jobs { Job }
 import ../rules/slide { Slide, meters }
-import ./pen { Pen, cream, disc, gold, ink, line, moved, plate, polygon, red, words }
+import ./pen { Pen, chalk_blue, cream, disc, gold, ink, line, moved, plate, polygon, red, words }
 
 const timber = "#3d2a55"
 const bay = 3.0
@@ -91,4 +91,13 @@ fn speed_sign(pen: Pen, limit: Int) {
   disc(pen, "#fff", (0.2, 3.6), 0.87)
   words(pen, ink, (0.2, 3.74), 0.88, "{limit}")
   words(pen, ink, (0.2, 3.16), 0.32, "km/h")
+}
+
+// These keep the apprentice on the slide, and are taken away for the dummies.
+pub fn bumpers(pen: Pen, slide: Slide) {
+  for x in [-0.55, meters(slide.length()) + 0.55] {
+    y = slide.height(x)
+    plate(pen, chalk_blue, (x, y + 0.55), 0.7, 1.6, 0.33)
+    for stripe in [0.25, 0.85] { plate(pen, "#fff", (x, y + stripe), 0.7, 0.2) }
+  }
 }

@@ -40,6 +40,7 @@ fn people(pen: Pen, slide: Slide, cast: Cast, time: F64) {
     moved(pen, (x, slide.height(x) + 0.2), () => dummy.flag(pen, ride))
   }
 
+  if cast.dummies.is_empty() { pier.bumpers(pen, slide) }
   dummy.foreman(pen, meters(slide.length()) + 1.9, time)
   apprentice.draw(pen, slide, cast.skater, time)
   for (trousers, pose) in cast.dummies { dummy.draw(pen, trousers, pose, time) }

@@ -1,5 +1,5 @@
 import test_tabs { BrowserTab, role, wait }
-import ../page_helpers { open_game, polish_the_hump, start_game, whistle_and_skip }
+import ../page_helpers { hold, open_game, polish_the_hump, start_game, whistle_and_skip }
 import ../rules/jobs { Job }
 
 with test_tabs
@@ -63,4 +63,17 @@ test "on the first screen, a flag goes up where denim sticks on the untouched hu
   expect scene_color(tab, 18.55, 1.64) != "#4f8cf0"
   wait(5s)
   expect scene_color(tab, 18.55, 1.64) == "#4f8cf0"
+}
+
+test "her slippers are drawn where she stands, on the slide and on the plan" {
+  tab = start_game()
+  wait(4s)
+  (screen, slide) = (Screen { width: 900.0, height: 600.0 }, Job(:tiddler).slide)
+  camera = Camera.following(screen, slide, Skater {})
+  (x, y) =
+    (450.0 + (0.72 - camera.x) * camera.scale, camera.screen_y(screen, slide.height(0.45) + 0.1))
+  expect hex_at(tab, "The slide", x, y) == "#ff8fc7"
+  expect plan_color(tab, 0.45, 12.0) == "#ff8fc7"
+  hold(tab, "right", 1s)
+  expect plan_color(tab, 0.45, 12.0) != "#ff8fc7"
 }
