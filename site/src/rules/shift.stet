@@ -74,6 +74,9 @@ pub fn Shift.tick(edit self, controls: Controls) -> Int? {
 
   claim if not old @is_working { identical(self, old self) }
 
+  // She skates on the surface that the dummies will ride.
+  claim before Skater.advance(_, _, underfoot, _) { underfoot == old @surface }
+
   if not @is_working { return none }
   @skater.advance(@job.slide, @surface, controls)
   polished = @scuff()

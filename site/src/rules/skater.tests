@@ -40,6 +40,18 @@ test "each coat makes her slower to start, slower to brake and further to coast"
     > after(600, moving, level(), coats - 1, Controls {}).place
 }
 
+test "only the panel that she's on slows her" {
+  surface = coated(level(), panel => if panel == 1 { 3 } else { 0 })
+  speeds = [1400, 1500, 2900, 3000].map(place => {
+    var skater = Skater { place, speed: 1.0 }
+    skater.advance(level(), surface, Controls {})
+    skater.speed.to_fixed(4)
+  })
+
+  // A tick takes (0.18 * 9.81 + 0.05) / 120 on a dull panel, and has 0.035 for 0.18 on a mirror.
+  expect speeds == ["0.9849", "0.9967", "0.9967", "0.9849"]
+}
+
 test "taking a hump too fast puts her in the air, where she can't scuff, and she lands hard" {
   slide = Job(:tiddler).slide
   (start, scuffing) = (Skater { place: 17_000, speed: 11.0 }, Controls { is_scuffing: true })
