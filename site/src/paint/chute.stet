@@ -109,3 +109,10 @@ fn chalk(pen: Pen, job: Job, mark: Mark) {
   plate(pen, ink, (x, y), 3.18, 0.84, 0.15)
   words(pen, color, (x, y), 0.46, mark_words(job, mark))
 }
+
+test "a slate gives its coats, unless the rain has washed them off" {
+  (camel, kraken) = (Job(:camel), Job(:kraken))
+  expect camel.marks[..4].map(mark => mark_words(camel, mark))
+    == ["KEEP DULL", "SHINE ×1", "KEEP DULL", "SHINE ×2"]
+  expect kraken.marks[..2].map(mark => mark_words(kraken, mark)) == ["SHINE ×?", "KEEP DULL"]
+}

@@ -51,6 +51,8 @@ pub fn Ride.new(
   var heads: List<Int> = [first_head], head = first_head
   for index, step in slide.steps {
     invariant heads.size == index + 1 and head == heads[index] and head > 0
+
+    // The ride has kept to the laws so far.
     invariant follows(heads, slide, surface, trousers)
 
     if pressure(head, step.bend) < 0 { return Ride { trousers, heads, ending: :flew_off } }
