@@ -1,5 +1,8 @@
 import test_tabs { BrowserTab, open_blank_tab, role, wait }
 import ./page_helpers { gauge, hold, open_game, start_game }
+import ./rules/jobs { Job }
+import ./rules/shift { Shift }
+import ./rules/skater { Controls }
 
 with test_tabs
 
@@ -40,6 +43,17 @@ test "she skates by the arrows or the letters, and is faster in a crouch" {
   hold(crouched, push, 1500ms)
   crouched_speed = gauge(crouched, "speed").to_int() else panic("no speed shows")
   expect 20 < upright_speed < crouched_speed - 5
+}
+
+test "the gauge gives her speed in km/h" {
+  var shift = Shift(Job(:tiddler))
+  for _ in 0..240 { _ = shift.tick(Controls { push: :onward }) }
+  tab = start_game()
+  hold(tab, "right", 2s)
+  shown = gauge(tab, "speed").to_float() else panic("no speed shows")
+
+  // The page may be a frame ahead or behind.
+  expect shown.is_near(shift.skater.speed * 3600.0 / 1000.0, 2.0)
 }
 
 test "two fingers work two buttons, and an interrupted touch lets go" {

@@ -43,7 +43,7 @@ test "the plan shows the coats on every panel" {
   expect colors.map(color => Text(coats_colored(color))).join("") == polished
 }
 
-test "the slide lights a bulb for each coat" {
+test "the slide lights a bulb for each coat, and a dummy that passed sits on the mat" {
   tab = start_game()
   polish_the_hump(tab)
   whistle_and_skip(tab)
@@ -55,6 +55,33 @@ test "the slide lights a bulb for each coat" {
   expect lit.map(count => "{count}").join("") == polished
   expect [5, 9, 12].map(panel => scene_color(tab, middle_of(panel), -0.33))
     == ["#8b6f6b", "#d1833f", "#ffc23d"]
+
+  // Denim has passed, and sits 4.8 m along the mat with its knee just beyond.
+  expect scene_color(tab, 38.15, 0.33) == "#4f8cf0"
+}
+
+test "the plan shows the chalk, and a flag where denim stuck" {
+  tab = start_game()
+  wait(500ms)
+  chalk = [5, 10, 15, 19].map(panel => {
+    hex_at(tab, "Plan of the whole slide", (24.0 + 672.0 * middle_of(panel) / 33.0) / 2.0, 58.0)
+  })
+
+  expect chalk == ["#9fdcff", "#ffd257", "#000000", "#9fdcff"]
+  expect plan_color(tab, 18.3, 31.0) == "#4f8cf0"
+}
+
+test "a ring goes round each bulb that the chalk asks for" {
+  tab = open_game()
+  wait(3s)  // The camera has to settle after the window is resized.
+
+  // A ring is only a pixel wide, so this looks for its green, which the red around it lacks.
+  has_ring = [-0.4, 0.0, 0.4].map(bulb => [0.11, 0.135, 0.16].any(radius => {
+    green = scene_color(tab, middle_of(11) + bulb, radius - 0.77)[3..5]
+    green > "78"
+  }))
+
+  expect has_ring == [true, true, false]
 }
 
 test "on the first screen, a flag goes up where denim sticks on the untouched hump" {

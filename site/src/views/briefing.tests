@@ -28,6 +28,7 @@ test "passing on the first whistle earns three stars, and leads to the next slid
   whistle_and_skip(tab)
   expect tab.is_visible("Open for riders!") and tab.is_visible(role(:img, "3 stars"))
   expect tab.is_visible("3 of 18 on the pier")
+  expect tab.count(css(".has-passed")) == 2 and tab.count(css(".has-failed")) == 0
   tab.click("Next slide")
   expect tab.texts(css("h2")) == ["The Camel"] and stars_on_tabs(tab) == [3, 0, 0, 0, 0, 0]
 }
@@ -40,6 +41,16 @@ test "passing on the second earns two, which are kept even if the page is left m
   tab.click("Whistle")
   tab.reload()
   expect tab.texts(css("h2")) == ["The Camel"] and stars_on_tabs(tab) == [2, 0, 0, 0, 0, 0]
+}
+
+test "a worse pass shows its own stars, and leaves the best ones saved" {
+  tab = start_game()
+  tab.store(:local, "progress", `{"best":[["tiddler",3],["kraken",1]]}`)
+  whistle_and_skip(tab)
+  tab.click("Touch it up")
+  polish_the_hump(tab)
+  whistle_and_skip(tab)
+  expect tab.count(css(".award .is-earned")) == 2 and tab.is_visible("4 of 18 on the pier")
 }
 
 test "saved stars are shown, and damaged ones are ignored" {

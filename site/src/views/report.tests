@@ -47,6 +47,7 @@ test "a coat on everything sends the dummies down too fast" {
   polish_everything(tab)
   whistle_and_skip(tab)
   expect outcomes(tab) == ["Too fast, at 22.3 km/h", "Too fast, at 20.0 km/h"]
+  expect tab.count(css(".has-failed")) == 2 and tab.count(css(".has-passed")) == 0
   expect tab.is_visible("Too slick") and not tab.is_visible("Touch it up")
 }
 
