@@ -104,3 +104,13 @@ test "her slippers are drawn where she stands, on the slide and on the plan" {
   hold(tab, "right", 1s)
   expect plan_color(tab, 0.45, 12.0) != "#ff8fc7"
 }
+
+test "the flags stay up while she works" {
+  tab = start_game()
+  tab.resize(1400, 420)
+  wait(4s)
+  (screen, slide) = (Screen { width: 1400.0, height: 420.0 }, Job(:tiddler).slide)
+  camera = Camera.following(screen, slide, Skater {})
+  y = camera.screen_y(screen, slide.height(18.0) + 1.62)
+  expect hex_at(tab, "The slide", 700.0 + (18.3 - camera.x) * camera.scale, y) == "#4f8cf0"
+}
