@@ -35,6 +35,6 @@ pub table headline(verdict: Verdict) -> Str {
 pub table explanation(verdict: Verdict) -> Str {
   :approved        => "Every dummy got down safely, and under the limit."
   :needs_shine     => "Add polish on the way up to where they stuck, and try them again."
-  :too_slick       => "Polish doesn't come off, and more won't help. Start over, and keep the dips dull."
+  :too_slick       => "Polish doesn't come off. Start over with less, and keep the dips dull."
   :out_of_whistles => "Someone's still stuck. Start over with a bare slide."
 }

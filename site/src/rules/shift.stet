@@ -46,6 +46,7 @@ spec fn are_fair(rides: [Ride], job: Job, surface: Surface) -> Bool {
 
 pub fn Shift.new(take job: Job) -> Shift {
   claim every coats in result.surface.coats { coats == 0 }
+  claim result.just_polished is none
 
   surface = Surface.dull(job.slide.panel_count)
   Shift { surface, ticks_left: job.name.seconds * ticks_per_second, job }
@@ -70,6 +71,12 @@ pub fn Shift.tick(edit self, controls: Controls) -> Int? {
   claim if old @is_working and @skater.posture == :scuffing and result is none {
     @surface.coats[@skater.place / panel_length] == 3
       or (old @just_polished) == some(@skater.place / panel_length)
+  }
+
+  // A panel only counts as done for this pass if she gave it a coat, and hasn't left it since.
+  claim if old @is_working and @just_polished is some(panel) {
+    panel == @skater.place / panel_length
+      and (result == some(panel) or (old @just_polished) == some(panel))
   }
 
   claim if not old @is_working { identical(self, old self) }
