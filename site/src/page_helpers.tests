@@ -1,4 +1,5 @@
 import test_tabs { BrowserTab, css, open_tab, wait }
+import ./rules/jobs { JobName }
 
 // Every frame has to be painted, so the tests use a small window and few frames.
 pub fn open_game() -> BrowserTab {
@@ -10,6 +11,17 @@ pub fn open_game() -> BrowserTab {
 
 pub fn start_game() -> BrowserTab {
   tab = open_game()
+  tab.click("Start the shift")
+  tab
+}
+
+pub fn pick(tab: BrowserTab, name: JobName) {
+  tab.click(css("[role=tab]:nth-child({Int(name) + 1})"))
+}
+
+pub fn start_job(name: JobName) -> BrowserTab {
+  tab = open_game()
+  pick(tab, name)
   tab.click("Start the shift")
   tab
 }

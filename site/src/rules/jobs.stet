@@ -39,6 +39,9 @@ pub table advice(name: JobName) -> Str {
 pub fn Job.new(name: JobName) -> Job {
   claim result.name == name
 
+  // With nobody to ride it, any slide would be approved.
+  claim result.dummies.size > 0
+
   match name {
     :tiddler => Job {
       name,

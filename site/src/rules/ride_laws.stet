@@ -44,7 +44,7 @@ pub spec fn is_judged(ride: Ride, slide: Slide, speed_limit: Int) -> Bool {
   }
 }
 
-spec fn is_shinier(slide: Slide, duller: Surface, shinier: Surface) -> Bool {
+pub spec fn is_shinier(slide: Slide, duller: Surface, shinier: Surface) -> Bool {
   duller.coats.size == slide.panel_count
     and shinier.coats.size == slide.panel_count
     and every i in 0..slide.panel_count { duller.coats[i] <= shinier.coats[i] }

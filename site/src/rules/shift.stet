@@ -2,7 +2,7 @@
 // Only the functions here can change a shift, so their claims hold whatever the page does.
 import ./jobs { Job }
 import ./ride { Ride }
-import ./ride_laws { follows, is_judged }
+import ./ride_laws { follows, is_judged, is_shinier, more_polish_never_saves_a_quick_dummy }
 import ./skater { Controls, Skater, ticks_per_second }
 import ./slide { panel_length }
 import ./surface { Surface, panel_at }
@@ -113,16 +113,40 @@ pub fn Shift.blow_whistle(edit self) {
 
 // This is none while the work goes on.
 pub fn Shift.verdict(self) -> Verdict? {
-  claim (result == some(:approved))
-    == (not @is_working and every ride in @rides { ride.ending == :passed })
-  claim if result == some(:too_slick) {
-    any ride in @rides { ride.ending is :flew_off | :too_fast }
-  }
+  spec all_passed = every ride in @rides { ride.ending == :passed }
+  spec is_ruined = any ride in @rides { ride.ending is :flew_off | :too_fast }
+  claim (result is none) == @is_working
+  claim (result == some(:approved)) == (not @is_working and all_passed)
+  claim (result == some(:too_slick)) == (not @is_working and is_ruined)
+  claim (result == some(:needs_shine))
+    == (not @is_working and not all_passed and not is_ruined and @whistles_blown < 3)
 
   if @is_working { return none }
   if @rides.all(ride => ride.ending == :passed) { return :approved }
   if @rides.any(ride => ride.ending is :flew_off | :too_fast) { return :too_slick }
   if @whistles_blown < whistles_allowed { :needs_shine } else { :out_of_whistles }
+}
+
+// Nobody is told that a slide is too slick if more polish could still have got it approved.
+pub proof fn too_slick_is_beyond_saving(ruined: Shift, later: Shift) {
+  require identical(ruined.job, later.job)
+  require is_shinier(ruined.job.slide, ruined.surface, later.surface)
+  claim if ruined.verdict() == some(:too_slick) and not later.is_working {
+    later.verdict() == some(:too_slick)
+  }
+
+  if ruined.is_working or later.is_working { return }
+  (slide, limit) = (ruined.job.slide, ruined.job.name.speed_limit)
+  if ruined.rides.find_where(ride => ride.ending is :flew_off | :too_fast) is some(i) {
+    more_polish_never_saves_a_quick_dummy(
+      slide,
+      ruined.surface,
+      later.surface,
+      limit,
+      ruined.rides[i],
+      later.rides[i],
+    )
+  }
 }
 
 // Goes back to work on the same surface, with some overtime, if more polish could still help.
@@ -139,6 +163,7 @@ pub fn Shift.touch_up(edit self) {
 // Three for passing on the first whistle, two on the second and one on the third.
 pub fn Shift.stars(self) -> Stars {
   claim (result > 0) == (not @is_working and every ride in @rides { ride.ending == :passed })
+  claim if result > 0 { result == [3, 2, 1][@whistles_blown - 1] }
 
   if @verdict() == some(:approved) { whistles_allowed + 1 - @whistles_blown } else { 0 }
 }

@@ -75,3 +75,17 @@ test "a slide that's too slick can't be touched up" {
   shift.touch_up()
   expect shift.verdict() == some(:too_slick)
 }
+
+test "one dummy flying off ruins a slide on any whistle, even if another stuck" {
+  var shift = Shift(Job(:red_herring))
+  for _ in 0..each(0, 1, 2) {
+    shift.blow_whistle()
+    shift.touch_up()
+  }
+
+  work(edit shift, List.filled_by(40, panel => if panel < 11 { 1 } else { 0 }))
+  shift.blow_whistle()
+  expect shift.rides.map(ride => ride.ending) == [:flew_off, :passed, :stuck]
+  shift.touch_up()
+  expect shift.verdict() == some(:too_slick) and shift.stars() == 0
+}

@@ -1,5 +1,7 @@
 import test_tabs { css, wait }
-import ../page_helpers { gauge, outcomes, polish_everything, start_game, whistle_and_skip }
+import ../page_helpers {
+  gauge, hold, outcomes, polish_everything, start_game, start_job, whistle_and_skip,
+}
 
 with test_tabs
 
@@ -49,6 +51,20 @@ test "a coat on everything sends the dummies down too fast" {
   expect outcomes(tab) == ["Too fast, at 22.3 km/h", "Too fast, at 20.0 km/h"]
   expect tab.count(css(".has-failed")) == 2 and tab.count(css(".has-passed")) == 0
   expect tab.is_visible("Too slick") and not tab.is_visible("Touch it up")
+}
+
+test "a dummy that flew off means starting over, even if another stuck" {
+  tab = start_job(:red_herring)
+  tab.key_down("space")
+  hold(tab, "right", 3300ms)
+  tab.key_up("space")
+  whistle_and_skip(tab)
+  expect outcomes(tab) == ["Flew off hump 1", "Arrived at 9.7 km/h", "Stuck on hump 2"]
+  expect tab.count(css(".has-failed")) == 2 and tab.count(css(".has-passed")) == 1
+  expect tab.texts(css("h2")) == ["Too slick"]
+  expect tab.texts(css(".explanation"))
+    == ["Polish doesn't come off. Start over with less, and keep the dips dull."]
+  expect tab.texts(css(".actions button")) == ["Start over", "All slides"]
 }
 
 test "time runs out with a key still down, and the overtime starts with it let go" {
