@@ -44,9 +44,19 @@ spec fn are_fair(rides: [Ride], job: Job, surface: Surface) -> Bool {
   }
 }
 
+// She's standing still on the first panel, and can give it a coat.
+spec fn is_at_the_top(shift: Shift) -> Bool {
+  shift.skater.place < panel_length
+    and shift.skater.speed == 0.0
+    and shift.skater.posture == :upright
+    and shift.just_polished is none
+}
+
 pub fn Shift.new(take job: Job) -> Shift {
   claim every coats in result.surface.coats { coats == 0 }
-  claim result.just_polished is none
+  claim identical(result.job, job) and is_at_the_top(result)
+  claim result.is_working and result.whistles_blown == 0
+  claim result.ticks_left == job.name.seconds * ticks_per_second
 
   surface = Surface.dull(job.slide.panel_count)
   Shift { surface, ticks_left: job.name.seconds * ticks_per_second, job }
@@ -79,10 +89,32 @@ pub fn Shift.tick(edit self, controls: Controls) -> Int? {
       and (result == some(panel) or (old @just_polished) == some(panel))
   }
 
-  claim if not old @is_working { identical(self, old self) }
+  // Once a panel has had a coat, it gets no other until she has left it.
+  claim if result is some(panel) { @just_polished == some(panel) }
+  claim if (old @just_polished) == some(@skater.place / panel_length) {
+    result is none and @just_polished == old @just_polished
+  }
 
-  // She skates on the surface that the dummies will ride.
-  claim before Skater.advance(_, _, underfoot, _) { underfoot == old @surface }
+  // The clock runs down, and blows one whistle as it reaches zero.
+  claim if old @is_working {
+    @ticks_left == old @ticks_left - 1
+      and @is_working == (@ticks_left > 0)
+      and @whistles_blown == old @whistles_blown + (if @is_working { 0 } else { 1 })
+  }
+
+  claim if not old @is_working { identical(self, old self) }
+  claim identical(@job, old @job)
+
+  // She makes one move, on the slide and the surface that the dummies will ride.
+  claim Skater.advance.calls.size == if old @is_working { 1 } else { 0 }
+  claim before Skater.advance(skater, slide, underfoot, obeyed) {
+    identical(skater, old @skater)
+      and identical(slide, old @job.slide)
+      and underfoot == old @surface
+      and obeyed == controls
+  }
+
+  claim every Skater.advance(moved, _, _, _) returned _ { identical(moved, @skater) }
 
   if not @is_working { return none }
   @skater.advance(@job.slide, @surface, controls)
@@ -104,6 +136,8 @@ fn Shift.scuff(edit self) -> Int? {
 
 pub fn Shift.blow_whistle(edit self) {
   claim not @is_working and @surface == old @surface
+  claim @whistles_blown == old @whistles_blown + (if old @is_working { 1 } else { 0 })
+  claim @ticks_left == old @ticks_left and identical(@job, old @job)
 
   if not @is_working { return }
   @rides = @job.send_dummies(@surface)
@@ -152,6 +186,14 @@ pub proof fn too_slick_is_beyond_saving(ruined: Shift, later: Shift) {
 // Goes back to work on the same surface, with some overtime, if more polish could still help.
 pub fn Shift.touch_up(edit self) {
   claim @surface == old @surface
+  claim @whistles_blown == old @whistles_blown and identical(@job, old @job)
+  claim if old @verdict() == some(:needs_shine) {
+    @is_working
+      and is_at_the_top(self)
+      and @ticks_left == max(old @ticks_left, 30 * ticks_per_second)
+  } else {
+    identical(self, old self)
+  }
 
   if @verdict() != some(:needs_shine) { return }
   @skater = Skater {}

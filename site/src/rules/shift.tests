@@ -89,3 +89,31 @@ test "one dummy flying off ruins a slide on any whistle, even if another stuck" 
   shift.touch_up()
   expect shift.verdict() == some(:too_slick) and shift.stars() == 0
 }
+
+test "a touch-up puts her back at the top, standing still, with her polish" {
+  var shift = Shift(Job(:tiddler))
+  _ = shift.tick(scuffing)
+  hold(edit shift, Controls { push: :onward, is_crouching: true }, 150)
+  expect shift.skater.place > 3000 and shift.skater.speed > 3.0
+  shift.blow_whistle()
+  shift.touch_up()
+  expect shift.skater == Skater { place: 450, speed: 0.0, facing: :onward, posture: :upright }
+  expect shift.surface.coats == [1] + List.filled(21, 0)
+}
+
+test "a touch-up begins a new pass, even on the panel that she had just polished" {
+  var shift = Shift(Job(:tiddler))
+  hold(edit shift, scuffing, 5)
+  shift.blow_whistle()
+  shift.touch_up()
+  hold(edit shift, scuffing, 5)
+  expect shift.surface.coats == [2] + List.filled(21, 0)
+}
+
+test "a coat on the very last tick is there for the dummies" {
+  var shift = Shift(Job(:tiddler))
+  untouched = shift.job.send_dummies(shift.surface)
+  hold(edit shift, Controls {}, 60 * ticks_per_second - 1)
+  expect shift.tick(scuffing) == some(0) and not shift.is_working
+  expect shift.rides[0].heads[1] > untouched[0].heads[1]
+}
