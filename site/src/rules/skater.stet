@@ -1,6 +1,6 @@
 // How the apprentice moves. Speeds are in meters a second, and are positive toward the finish.
-import ./slide { Contour, Slide, meters, millimeters }
-import ./surface { Surface }
+import ./slide { Contour, Slide, meters, millimeters, panel_length }
+import ./surface { Surface, friction_of }
 
 pub const ticks_per_second = 120
 const tick = 1.0 / F64(ticks_per_second)
@@ -50,7 +50,21 @@ pub fn Skater.height(self, slide: Slide) -> F64 {
 // Moves her on by one tick.
 pub fn Skater.advance(edit self, slide: Slide, surface: Surface, controls: Controls) {
   claim 0 <= @place < slide.length()
-  claim if @posture == :scuffing { controls.is_scuffing }
+
+  // On her feet she does as she's told, and a scuff overrides a crouch.
+  spec was_flying = (old @posture) is :airborne(_, _)
+  claim match @posture {
+    :scuffing => not was_flying and controls.is_scuffing
+    :crouching => not was_flying and controls.is_crouching and not controls.is_scuffing
+    :upright => was_flying or not (controls.is_crouching or controls.is_scuffing)
+    :sprawled(_) | :airborne(_, _) => true
+  }
+
+  // On the slide, she meets the friction of the panel that she's on, as a dummy in denim would.
+  claim Skater.skate.calls.size == if was_flying { 0 } else { 1 }
+  claim before Skater.skate(_, _, friction, _) {
+    identical(friction, F64(friction_of(surface.coats[old @place / panel_length])) / 1000.0)
+  }
 
   if @posture is :airborne(height, climb) {
     @fly(slide, height, climb)

@@ -1,6 +1,7 @@
 import ./helpers { coated }
 import ./jobs { Job, JobName }
 import ./slide { Slope }
+import ./surface { Coats }
 
 const pushing_on = Controls { push: :onward }
 
@@ -80,10 +81,46 @@ test "she can climb any dull slide from the bottom to the top" {
 }
 
 test "no way of skating takes her through the slide, or to a wild speed" (moves: [Controls; 12]) {
-  slide = Job(:camel).slide
+  slide = Job(each(JobName.all)).slide
   var skater = Skater {}
   for index, controls in moves {
-    skater = after(90, skater, slide, index % 4, controls)
-    expect skater.height(slide) >= slide.height(skater.x()) and skater.speed.abs() < 25.0
+    surface = coated(slide, _ => index % 4)
+    for _ in 0..90 {
+      skater.advance(slide, surface, controls)
+      expect skater.height(slide) >= slide.height(skater.x()) and skater.speed.abs() < 25.0
+    }
+  }
+}
+
+test "even a crouch down a whole slide of mirror is never wild enough to miss a panel" {
+  slide = Job(each(JobName.all)).slide
+  surface = coated(slide, _ => 3)
+  var skater = Skater {}
+  for _ in 0..20 * ticks_per_second {
+    before = skater.place
+    skater.advance(slide, surface, Controls { ..pushing_on, is_crouching: true })
+    expect (skater.place - before).abs() < panel_length
+    expect skater.height(slide) >= slide.height(skater.x())
+  }
+}
+
+// The tests of how she handles all head for the finish, and this carries them over to the way back.
+test "she skates back just as she skates onward" (moves: [Controls; 6], coats: Coats) {
+  var there = Skater { place: 45_000 }, back = Skater { place: 45_000, facing: :back }
+  for controls in moves {
+    opposite = controls.push.map(push => if push == :onward { Direction.back } else { :onward })
+    there = after(60, there, level(), coats, controls)
+    back = after(60, back, level(), coats, Controls { ..controls, push: opposite })
+    expect back.speed == -there.speed and back.place - 45_000 == 45_000 - there.place
+  }
+}
+
+test "a crouch gathers speed on every panel of every slide, either way" {
+  slide = Job(each(JobName.all)).slide
+  (coats, speed) = (each(0..=3), each(-2.0, 2.0))
+  for place in 750..slide.length() by panel_length {
+    upright = after(1, Skater { place, speed }, slide, coats, Controls {})
+    crouched = after(1, Skater { place, speed }, slide, coats, Controls { is_crouching: true })
+    expect crouched.speed.abs() > upright.speed.abs()
   }
 }
