@@ -4,16 +4,30 @@ import widgets/tooltips { Tooltips }
 import ./commands
 import ./game
 import ./input { move_for }
+import ./rules/progress { Progress }
+import ./rules/shift { Shift }
+import ./sound
 import ./views/briefing { Briefing }
 import ./views/dashboard { Coach, Gauges, Pads, Plan, Tools }
 import ./views/help { Help }
 import ./views/report { Report }
 import ./views/stage { Stage }
 
+// The only stars that are recorded for a job are ones that a shift on that job has earned.
+claim before Progress.record(_, job, stars) {
+  any Shift.stars(shift) returned earned { shift.job.name == job and earned == stars }
+}
+
+// Only a whistle and the sound's switch save anything.
+claim never uses Storage.set except [game.blow_whistle, sound.toggle]
+
 var listener = shortcuts.Listener()
 
+// This is apart from `key_down` so that the proof about stars needn't look into the listener.
+fn command_for(event: KeyEvent) -> commands.Action? { @listener.press(event, commands.all) }
+
 fn key_down(event: KeyEvent) {
-  if @listener.press(event, commands.all) is some(action) { return commands.run(action) }
+  if command_for(event) is some(action) { return commands.run(action) }
   if not game.is_on_the_job or event.ctrl or event.meta or event.alt { return }
   move = move_for(event.code) else return
   event.prevent_default()

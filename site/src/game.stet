@@ -41,6 +41,10 @@ pub live have_ended = @runs.map(run => run.has_ended(@replay_time))
 // The rules know the verdict at the whistle, but the player isn't told until they've watched.
 pub live verdict = if @phase == :judged { @shift.verdict() } else { none }
 
+// However the whistle was blown, the page has moved on to the rides that the shift was judged by.
+tested claim @shift.is_working == (@phase is :briefing | :ready | :working)
+tested claim if not @shift.is_working { @latest_rides == @shift.rides }
+
 pub fn choose(name: JobName) {
   @shift = Shift(Job(name))
   send_dummies()

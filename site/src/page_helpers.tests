@@ -36,6 +36,10 @@ pub fn hold(tab: BrowserTab, key: Str, time: Duration) {
 
 pub fn outcomes(tab: BrowserTab) -> List<Text> { tab.texts(css(".outcome")) }
 
+pub fn stars_on_tabs(tab: BrowserTab) -> List<Int> {
+  List.filled_by(6, i => tab.count(css("[role=tab]:nth-child({i + 1}) .is-earned")))
+}
+
 pub fn whistle_and_skip(tab: BrowserTab) {
   tab.click("Whistle")
   tab.click("Skip to the verdict")

@@ -1,11 +1,9 @@
-import test_tabs { BrowserTab, css, role }
-import ../page_helpers { gauge, open_game, outcomes, polish_the_hump, start_game, whistle_and_skip }
+import test_tabs { css, role }
+import ../page_helpers {
+  gauge, open_game, outcomes, polish_the_hump, stars_on_tabs, start_game, whistle_and_skip,
+}
 
 with test_tabs
-
-fn stars_on_tabs(tab: BrowserTab) -> List<Int> {
-  List.filled_by(6, i => tab.count(css("[role=tab]:nth-child({i + 1}) .is-earned")))
-}
 
 test "picking a slide shows its orders, and starts that slide" {
   tab = open_game()
