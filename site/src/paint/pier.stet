@@ -9,6 +9,10 @@ const bay = 3.0
 
 // `left` and `right` are the edges of the screen.
 pub fn draw(pen: Pen, job: Job, left: F64, right: F64, time: F64) {
+  // The sign shows the speed that the dummies are judged by, and the pier has no other number.
+  claim words(text: "{job.name.speed_limit}") called
+  claim before words(_, _, _, _, text) { text == "{job.name.speed_limit}" or text == "km/h" }
+
   finish = meters(job.slide.length())
   deck(pen, left, min(right, finish + mat_length))
   for x in multiples(bay, max(left - bay, -bay), min(right, finish - bay)) {

@@ -18,6 +18,10 @@ import ./pier
 pub data Cast { skater: Skater, dummies: List<(Trousers, Pose)>, flagged: List<Ride> }
 
 pub fn draw(pen: Pen, screen: Screen, camera: Camera, shift: Shift, cast: Cast, time: F64) {
+  // The sign, the chalk and the polish are this shift's own.
+  claim pier.draw(job: shift.job) called
+  claim chute.draw(job: shift.job, surface: shift.surface) called
+
   fit(pen, screen)
   backdrop.draw(pen, screen, camera, time)
   moved(pen, (screen.width / 2.0, screen.height / 2.0), () => {

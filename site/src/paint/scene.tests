@@ -1,13 +1,9 @@
-import test_tabs { BrowserTab, role, wait }
+import test_tabs { BrowserTab, wait }
 import ../page_helpers { hold, open_game, polish_the_hump, start_game, whistle_and_skip }
 import ../rules/jobs { Job }
+import ./pixels { hex_at, middle_of }
 
 with test_tabs
-
-fn hex_at(tab: BrowserTab, canvas: Str, x: F64, y: F64) -> Text {
-  color = tab.color_at(role(:img, canvas), x, y)
-  "#{color.r.hex(2)}{color.g.hex(2)}{color.b.hex(2)}"
-}
 
 // The color at a place on the first slide, once the camera has pulled back to show all of it.
 // `above` is in meters from the middle of the surface.
@@ -33,8 +29,6 @@ table coats_colored(color: Str) -> Str {
   "#ffc23d" => "2"
   else      => "?"
 }
-
-fn middle_of(panel: Int) -> F64 { F64(panel) * 1.5 + 0.75 }
 
 test "the plan shows the coats on every panel" {
   tab = start_game()

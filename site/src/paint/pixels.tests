@@ -1,0 +1,33 @@
+// Helpers for reading a canvas back.
+import test_tabs { BrowserTab, role, wait }
+import ../camera { Camera, Screen }
+import ../rules/jobs { Job, JobName }
+import ../rules/slide { Slide }
+
+pub fn hex_at(tab: BrowserTab, canvas: Str, x: F64, y: F64) -> Text {
+  color = tab.color_at(role(:img, canvas), x, y)
+  "#{color.r.hex(2)}{color.g.hex(2)}{color.b.hex(2)}"
+}
+
+pub fn middle_of(panel: Int) -> F64 { F64(panel) * 1.5 + 0.75 }
+
+// This is large enough to make out each bulb on the longest slide.
+const screen = Screen { width: 3600.0, height: 1400.0 }
+
+// A tab that shows the whole of a slide.
+pub data Overview { tab: BrowserTab, slide: Slide, camera: Camera }
+
+// Enlarges the window, and waits for the camera to settle.
+pub fn overview_of(tab: BrowserTab, name: JobName) -> Overview {
+  tab.set_frame_rate(4)
+  tab.resize(3600, 1400)
+  wait(4s)
+  slide = Job(name).slide
+  Overview { tab, camera: Camera.overview(screen, slide), slide }
+}
+
+// `above` is in meters from the middle of the surface.
+pub fn Overview.color(self, x: F64, above: F64) -> Text {
+  y = @camera.screen_y(screen, @slide.height(x) + above)
+  hex_at(@tab, "The slide", screen.width / 2.0 + (x - @camera.x) * @camera.scale, y)
+}
