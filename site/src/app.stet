@@ -4,6 +4,7 @@ import widgets/tooltips { Tooltips }
 import ./commands
 import ./game
 import ./input { move_for }
+import ./rules/jobs { Job }
 import ./rules/progress { Progress }
 import ./rules/shift { Shift }
 import ./sound
@@ -17,6 +18,9 @@ import ./views/stage { Stage }
 claim before Progress.record(_, job, stars) {
   any Shift.stars(shift) returned earned { shift.job.name == job and earned == stars }
 }
+
+// Nothing on the page asks how many coats a panel wants, on a slide that hides them.
+claim before Job.coats_wanted(job, _) { job.shows_coats }
 
 // Only a whistle and the sound's switch save anything.
 claim never uses Storage.set except [game.blow_whistle, sound.toggle]

@@ -17,6 +17,9 @@ pub table Tip | text: Str {
 }
 
 pub fn tip_for(shift: Shift) -> Tip {
+  // Each of these tips would tell her whether she has the number of coats that the chalk hides.
+  claim shift.job.shows_coats or result is not :scuff_here | :come_back | :enough | :finished
+
   (job, skater) = (shift.job, shift.skater)
   if skater.posture is :sprawled(_) { return :brake }
   if skater.posture is :airborne(_, _) { return :airborne }

@@ -20,7 +20,7 @@ test "the tips lead through the first job" {
 }
 
 test "the tips don't give away numbers that the rain washed off" {
-  heard = tips_heard(:kraken)
+  heard = tips_heard(each(:kraken, :leviathan))
   expect heard.has(:your_call) and not heard.any(tip => tip is :enough | :come_back | :finished)
 }
 

@@ -20,6 +20,10 @@ pub table shine_color(coats: Coats) -> Str {
 
 // `left` and `right` are the edges of the screen.
 pub fn draw(pen: Pen, job: Job, surface: Surface, left: F64, right: F64, time: F64) {
+  // Where the coats are hidden, neither a ring nor a slate gives them away.
+  claim if not job.shows_coats { ring never called }
+  claim before words(_, _, _, _, text) { job.shows_coats or text is "KEEP DULL" | "SHINE ×?" }
+
   for mark in job.marks { chalk(pen, job, mark) }
   for panel, coats in surface.coats {
     start = F64(panel) * panel_width

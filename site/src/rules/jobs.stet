@@ -39,6 +39,9 @@ pub table advice(name: JobName) -> Str {
 pub fn Job.new(name: JobName) -> Job {
   claim result.name == name
 
+  // The last two slides don't say how many coats.
+  claim result.shows_coats == (name is not :kraken | :leviathan)
+
   // With nobody to ride it, any slide would be approved.
   claim result.dummies.size > 0
 
