@@ -1,7 +1,10 @@
 import test_tabs
-import ../page_helpers { open_game, pick }
+import test_tabs { wait }
+import ../page_helpers { hold, open_game, pick, start_job, whistle_and_skip }
 import ../rules/jobs { JobName }
-import ./pixels { Overview, middle_of, overview_of }
+import ../rules/shift { Shift }
+import ../rules/skater { Controls, Direction }
+import ./pixels { Overview, coats_colored, plan_color, middle_of, overview_of }
 
 with test_tabs
 
@@ -42,4 +45,33 @@ test "every slide shows its chalk, with a ring for each coat, but the last two h
   overview = overview_of(tab, name)
   shown = List.filled_by(overview.slide.panel_count, panel => read_chalk(overview, panel))
   expect shown.join("") == chalk_on(name)
+}
+
+// She scuffs all the while, and doubles back, so that there's every number of coats.
+const shuttle: List<(Direction, Int)> = [(:onward, 8), (:back, 3), (:onward, 2)]
+
+test "on every slide, the plan, the boards and the bulbs show the polish that the rules give" {
+  set_time_limit(120s)
+  name = each(JobName.all)
+  var shift = Shift(Job(name))
+  tab = start_job(name)
+  tab.set_frame_rate(4)
+  tab.key_down("space")
+  for (push, seconds) in shuttle {
+    for _ in 0..seconds * 120 { _ = shift.tick(Controls { push, is_scuffing: true }) }
+    hold(tab, if push == :onward { "right" } else { "left" }, 1s * seconds)
+  }
+
+  tab.key_up("space")
+  (slide, coats) = (shift.job.slide, shift.surface.coats.map(coats => Int(coats)))
+  expect coats.has(3)
+  middles = List.filled_by(slide.panel_count, middle_of)
+  expect middles.map(x => coats_colored(plan_color(tab, slide, x, -2.0))) == coats
+
+  whistle_and_skip(tab)
+  wait(8s)  // Dummies that flew off drift down in front of the slide.
+  overview = overview_of(tab, name)
+  expect middles.map(x => coats_colored(overview.color(x, -0.33))) == coats
+  expect middles.map(x => bulb_offsets.count(bulb => overview.color(x + bulb, -0.77) == "#fff6c2"))
+    == coats
 }

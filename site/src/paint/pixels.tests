@@ -11,6 +11,21 @@ pub fn hex_at(tab: BrowserTab, canvas: Str, x: F64, y: F64) -> Text {
 
 pub fn middle_of(panel: Int) -> F64 { F64(panel) * 1.5 + 0.75 }
 
+pub table coats_colored(color: Str) -> Int {
+  "#8b6f6b" => 0
+  "#d1833f" => 1
+  "#ffc23d" => 2
+  "#fffbe6" => 3
+  else      => -1
+}
+
+// The plan's 672 pixels of slide start 24 from its left, and it's shown at half size.
+pub fn plan_color(tab: BrowserTab, slide: Slide, x: F64, above: F64) -> Text {
+  across = 24.0 + 672.0 * x / (1.5 * F64(slide.panel_count))
+  down = 100.0 - 70.0 * slide.height(x) / slide.height(0.0) - above
+  hex_at(tab, "Plan of the whole slide", across / 2.0, down / 2.0)
+}
+
 // This is large enough to make out each bulb on the longest slide.
 const screen = Screen { width: 3600.0, height: 1400.0 }
 

@@ -1,7 +1,7 @@
 import test_tabs { BrowserTab, wait }
 import ../page_helpers { hold, open_game, polish_the_hump, start_game, whistle_and_skip }
 import ../rules/jobs { Job }
-import ./pixels { hex_at, middle_of }
+import ./pixels { coats_colored, hex_at, middle_of, plan_color }
 
 with test_tabs
 
@@ -14,27 +14,14 @@ fn scene_color(tab: BrowserTab, x: F64, above: F64) -> Text {
   hex_at(tab, "The slide", 450.0 + (x - camera.x) * camera.scale, y)
 }
 
-// The plan's 672 pixels of slide start 24 from its left, and it's shown at half size.
-fn plan_color(tab: BrowserTab, x: F64, above: F64) -> Text {
-  y = 100.0 - 70.0 * Job(:tiddler).slide.height(x) / 8.4 - above
-  hex_at(tab, "Plan of the whole slide", (24.0 + 672.0 * x / 33.0) / 2.0, y / 2.0)
-}
-
 // The coats that `polish_the_hump` leaves on each panel.
 const polished = "0000000011122210000000"
-
-table coats_colored(color: Str) -> Str {
-  "#8b6f6b" => "0"
-  "#d1833f" => "1"
-  "#ffc23d" => "2"
-  else      => "?"
-}
 
 test "the plan shows the coats on every panel" {
   tab = start_game()
   polish_the_hump(tab)
-  colors = List.filled_by(22, panel => plan_color(tab, middle_of(panel), -2.0))
-  expect colors.map(color => Text(coats_colored(color))).join("") == polished
+  colors = List.filled_by(22, panel => plan_color(tab, Job(:tiddler).slide, middle_of(panel), -2.0))
+  expect colors.map(color => "{coats_colored(color)}").join("") == polished
 }
 
 test "the slide lights a bulb for each coat, and a dummy that passed sits on the mat" {
@@ -62,7 +49,7 @@ test "the plan shows the chalk, and a flag where denim stuck" {
   })
 
   expect chalk == ["#9fdcff", "#ffd257", "#000000", "#9fdcff"]
-  expect plan_color(tab, 18.3, 31.0) == "#4f8cf0"
+  expect plan_color(tab, Job(:tiddler).slide, 18.3, 31.0) == "#4f8cf0"
 }
 
 test "a ring goes round each bulb that the chalk asks for" {
@@ -94,9 +81,9 @@ test "her slippers are drawn where she stands, on the slide and on the plan" {
   (x, y) =
     (450.0 + (0.72 - camera.x) * camera.scale, camera.screen_y(screen, slide.height(0.45) + 0.1))
   expect hex_at(tab, "The slide", x, y) == "#ff8fc7"
-  expect plan_color(tab, 0.45, 12.0) == "#ff8fc7"
+  expect plan_color(tab, Job(:tiddler).slide, 0.45, 12.0) == "#ff8fc7"
   hold(tab, "right", 1s)
-  expect plan_color(tab, 0.45, 12.0) != "#ff8fc7"
+  expect plan_color(tab, Job(:tiddler).slide, 0.45, 12.0) != "#ff8fc7"
 }
 
 test "the flags stay up while she works" {
