@@ -1,4 +1,5 @@
 import ./helpers { coated }
+import ./jobs { Job, JobName }
 import ./slide { Slope }
 import ./surface { Coats }
 
@@ -56,8 +57,8 @@ test "slicker trousers arrive faster" {
   expect every i in 1..speeds.size { speeds[i - 1] < speeds[i] }
 }
 
-// Newton's laws along the curve, in meters and seconds, a centimeter at a time. Gives the speed at
-// the end in km/h, and the least speed squared and pressure on the way.
+// Newton's laws along the curve, in meters and seconds, a centimeter at a time. Gives the speed
+// squared at the end, and the least speed squared and pressure on the way.
 fn ride_by_newton(slide: Slide, surface: Surface, trousers: Trousers) -> (F64, F64, F64) {
   var speed_squared = 2.0 * 9.81 * 0.7, slowest = speed_squared, lightest = 9.81
   for place in 0..slide.length() by 10 {
@@ -72,14 +73,15 @@ fn ride_by_newton(slide: Slide, surface: Surface, trousers: Trousers) -> (F64, F
     (slowest, lightest) = (min(slowest, speed_squared), min(lightest, normal))
   }
 
-  (speed_squared.sqrt() * 3.6, slowest, lightest)
+  (speed_squared, slowest, lightest)
 }
 
 test "rides agree with Newton's laws" (pattern: [Coats; 22], trousers: Trousers) {
   slide = one_hump()
   surface = coated(slide, panel => pattern[panel])
   ride = Ride(slide, surface, trousers, 22)
-  (speed, slowest, lightest) = ride_by_newton(slide, surface, trousers)
+  (arrival, slowest, lightest) = ride_by_newton(slide, surface, trousers)
+  speed = arrival.sqrt() * 3.6
   match ride.ending {
     :stuck => expect slowest < 1.5
     :flew_off => expect lightest < 0.5
@@ -90,3 +92,31 @@ test "rides agree with Newton's laws" (pattern: [Coats; 22], trousers: Trousers)
     }
   }
 }
+
+type Change { panel: u8, coats: Coats }
+
+// Wholly random polish nearly always flies off the first hump, so this starts from the chalk.
+test "on every job, rides near the chalk agree with Newton's laws" (changes: List<Change>) {
+  job = Job(each(JobName.all))
+  surface = coated(job.slide, panel => {
+    changes.last_where(it => Int(it.panel) % job.slide.panel_count == panel)?.coats
+      else job.coats_wanted(panel)
+  })
+
+  // A step's loss is rounded down, by half a millimeter on average, and the air takes 0.5% of what
+  // that has saved so far. So a dummy's head creeps up to about 100 mm above Newton's.
+  most_creep = 110.0
+  for ride in job.send_dummies(surface) {
+    (arrival, slowest, lightest) = ride_by_newton(job.slide, surface, ride.trousers)
+    match ride.ending {
+      :stuck => expect slowest < 0.0
+      :flew_off => expect lightest < 0.5
+      :too_fast | :passed => {
+        expect head_of(slowest) > -most_creep and lightest > 0.0
+        expect 0.0 < F64(ride.heads[ride.heads.size - 1]) - head_of(arrival) < most_creep
+      }
+    }
+  }
+}
+
+fn head_of(speed_squared: F64) -> F64 { speed_squared / (2.0 * 9.81) * 1000.0 }
