@@ -45,12 +45,14 @@ pub fn whistle_and_skip(tab: BrowserTab) {
   tab.click("Skip to the verdict")
 }
 
-// Gives one coat to every panel of the first slide.
-pub fn polish_everything(tab: BrowserTab) {
+pub fn scuff_onward(tab: BrowserTab, time: Duration) {
   tab.key_down("space")
-  hold(tab, "right", 10s)
+  hold(tab, "right", time)
   tab.key_up("space")
 }
+
+// Gives one coat to every panel of the first slide.
+pub fn polish_everything(tab: BrowserTab) { scuff_onward(tab, 10s) }
 
 // Follows the chalk on the first slide: over the hump, and back again.
 pub fn polish_the_hump(tab: BrowserTab) {

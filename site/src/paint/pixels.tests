@@ -20,8 +20,8 @@ pub table coats_colored(color: Str) -> Int {
 }
 
 // The plan's 672 pixels of slide start 24 from its left, and it's shown at half size.
-pub fn plan_color(tab: BrowserTab, slide: Slide, x: F64, above: F64) -> Text {
-  across = 24.0 + 672.0 * x / (1.5 * F64(slide.panel_count))
+pub fn plan_color(tab: BrowserTab, slide: Slide, x: F64, above: F64, right: F64 = 0.0) -> Text {
+  across = right + 24.0 + 672.0 * x / (1.5 * F64(slide.panel_count))
   down = 100.0 - 70.0 * slide.height(x) / slide.height(0.0) - above
   hex_at(tab, "Plan of the whole slide", across / 2.0, down / 2.0)
 }

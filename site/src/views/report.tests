@@ -1,6 +1,6 @@
 import test_tabs { css, wait }
 import ../page_helpers {
-  gauge, hold, outcomes, polish_everything, start_game, start_job, whistle_and_skip,
+  gauge, outcomes, polish_everything, scuff_onward, start_game, start_job, whistle_and_skip,
 }
 
 with test_tabs
@@ -55,9 +55,7 @@ test "a coat on everything sends the dummies down too fast" {
 
 test "a dummy that flew off means starting over, even if another stuck" {
   tab = start_job(:red_herring)
-  tab.key_down("space")
-  hold(tab, "right", 3300ms)
-  tab.key_up("space")
+  scuff_onward(tab, 3300ms)
   whistle_and_skip(tab)
   expect outcomes(tab) == ["Flew off hump 1", "Arrived at 9.7 km/h", "Stuck on hump 2"]
   expect tab.count(css(".has-failed")) == 2 and tab.count(css(".has-passed")) == 1
