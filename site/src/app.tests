@@ -56,6 +56,59 @@ test "the gauge gives her speed in km/h" {
   expect shown.is_near(shift.skater.speed * 3600.0 / 1000.0, 2.0)
 }
 
+test "she skates back by the arrow, the letter or the button, and the gauge has no minus sign" {
+  tab = start_game()
+  hold(tab, "right", 1s)
+  match each("left", "a", "button") {
+    "button" => tab.finger_down("Back", 10.0, 10.0)
+    key => tab.key_down(key)
+  }
+
+  expect tab.attribute("Back", "aria-pressed") == "true"
+  var shift = Shift(Job(:tiddler))
+  for tick in 0..360 {
+    _ = shift.tick(Controls { push: if tick < 120 { :onward } else { :back } })
+  }
+
+  wait(2s)
+  shown = gauge(tab, "speed").to_float() else panic("no speed shows")
+  expect shift.skater.speed < -2.0 and shown.is_near(shift.skater.speed * -3.6, 2.0)
+}
+
+test "a skating key with Ctrl, Alt or Meta is left to the browser" {
+  tab = start_game()
+  for key in ["ctrl+s", "alt+d", "meta+a"] { tab.press(key) }
+  expect tab.is_visible("The clock waits until you move.")
+  tab.press("s")
+  expect not tab.is_visible("The clock waits until you move.")
+}
+
+test "the clock keeps time at any frame rate" {
+  set_time_limit(120s)
+  tab = start_game()
+  tab.resize(400, 300)
+  tab.set_frame_rate(each(4, 70, 144))
+  wait(250ms)
+  tab.press("space")
+  wait(700ms)
+  expect gauge(tab, "clock") == "1:00"
+  wait(550ms)
+  expect gauge(tab, "clock") == "0:59"
+}
+
+test "the gauge names each coat underfoot" {
+  tab = start_game()
+  for name in ["Buffed", "Glossy", "Mirror", "Mirror"] {
+    tab.press("space")
+    wait(200ms)
+    expect gauge(tab, "underfoot") == name
+
+    // Going on to the next panel and back makes a new pass.
+    hold(tab, "right", 600ms)
+    hold(tab, "left", 1500ms)
+  }
+}
+
 test "two fingers work two buttons, and an interrupted touch lets go" {
   tab = start_game()
   tab.finger_down("Onward", 10.0, 10.0)

@@ -17,6 +17,8 @@ var audio: AudioContext? = none
 pub fn toggle() { @mute_setting.set(not @is_muted) }
 
 pub fn play(cue: Cue) {
+  claim if old @is_muted { sound never called }
+
   if @is_muted { return }
   if @audio is none and window.supports("AudioContext") { @audio = AudioContext() }
   context = @audio else return

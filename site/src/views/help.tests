@@ -42,6 +42,18 @@ test "leaving the tab pauses the shift" {
   expect gauge(tab, "clock") == "1:00" and tab.attribute("Onward", "aria-pressed") == "false"
 }
 
+test "leaving the tab while the dummies ride doesn't put her back to work" {
+  tab = start_game()
+  tab.click("Whistle")
+  tab.hide()
+  tab.show()
+  tab.press("escape")
+  tab.press("space")
+  expect not tab.is_visible("Whistle") and not tab.is_visible(role(:dialog))
+  tab.click("Skip to the verdict")
+  expect tab.is_visible("Not shiny enough") and tab.is_visible("The Tiddler · whistle 1 of 3")
+}
+
 test "the pause screen can start over, or go back to the slides" {
   tab = start_game()
   tab.press("space")
