@@ -1,4 +1,5 @@
 // The foreman's running advice while the apprentice works.
+import ./rules/jobs { Mark }
 import ./rules/shift { Shift }
 import ./rules/surface { panel_at }
 
@@ -32,6 +33,22 @@ pub fn tip_for(shift: Shift) -> Tip {
   if not job.shows_coats { return :your_call }
   if shift.coats_underfoot() >= mark.coats { return :enough }
   if shift.just_polished == some(panel) { :come_back } else { :scuff_here }
+}
+
+// Where the coats are hidden, the tips would be just the same if the chalk wanted other numbers.
+pub proof fn tips_keep_the_coats_hidden(one: Shift, other: Shift) {
+  require not one.job.shows_coats and not other.job.shows_coats
+  require identical(one.job.slide, other.job.slide) and identical(one.skater, other.skater)
+  require one.surface == other.surface and look_alike(one.job.marks, other.job.marks)
+  claim tip_for(one) == tip_for(other)
+}
+
+spec fn look_alike(marks: [Mark], others: [Mark]) -> Bool {
+  marks.size == others.size and every i, mark in marks {
+    mark.from == others[i].from
+      and mark.to == others[i].to
+      and (mark.coats == 0) == (others[i].coats == 0)
+  }
 }
 
 fn is_chalk_covered(shift: Shift) -> Bool {

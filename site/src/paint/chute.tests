@@ -4,20 +4,9 @@ import ../page_helpers { hold, open_game, pick, start_job, whistle_and_skip }
 import ../rules/jobs { JobName }
 import ../rules/shift { Shift }
 import ../rules/skater { Controls, Direction }
-import ./pixels { Overview, coats_colored, plan_color, middle_of, overview_of }
+import ./pixels { Overview, chalk_on, coats_colored, plan_color, middle_of, overview_of }
 
 with test_tabs
-
-// The chalk under each panel: the coats that it asks for, "?" if those are hidden, "=" to keep it
-// dull, and "." for no chalk.
-table chalk_on(name: JobName) -> Str {
-  :tiddler     => "...=====222222..======"
-  :camel       => "....====1111111..====222222...====="
-  :red_herring => ".......==========.......3333333....====="
-  :sea_serpent => "........222222...====111111..====333333........"
-  :kraken      => "........??????....==========.......??????...====="
-  :leviathan   => "........???????......??????....==========........???????...====="
-}
 
 const bulb_offsets = [-0.4, 0.0, 0.4]
 

@@ -11,6 +11,17 @@ pub fn hex_at(tab: BrowserTab, canvas: Str, x: F64, y: F64) -> Text {
 
 pub fn middle_of(panel: Int) -> F64 { F64(panel) * 1.5 + 0.75 }
 
+// The chalk under each panel: the coats that it asks for, "?" if those are hidden, "=" to keep it
+// dull, and "." for no chalk.
+pub table chalk_on(name: JobName) -> Str {
+  :tiddler     => "...=====222222..======"
+  :camel       => "....====1111111..====222222...====="
+  :red_herring => ".......==========.......3333333....====="
+  :sea_serpent => "........222222...====111111..====333333........"
+  :kraken      => "........??????....==========.......??????...====="
+  :leviathan   => "........???????......??????....==========........???????...====="
+}
+
 pub table coats_colored(color: Str) -> Int {
   "#8b6f6b" => 0
   "#d1833f" => 1
