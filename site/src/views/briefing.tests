@@ -1,6 +1,6 @@
 import test_tabs { css, role }
 import ../page_helpers {
-  gauge, open_game, outcomes, polish_the_hump, stars_on_tabs, start_game, whistle_and_skip,
+  gauge, open_game, outcomes, pick, polish_the_hump, stars_on_tabs, start_game, whistle_and_skip,
 }
 
 with test_tabs
@@ -18,6 +18,16 @@ test "picking a slide shows its orders, and starts that slide" {
   expect outcomes(tab) == ["Arrived at 13.9 km/h", "Stuck on hump 3", "Stuck on hump 1"]
   tab.click("All slides")
   expect stars_on_tabs(tab) == [0, 0, 0, 0, 0, 0]
+}
+
+test "every slide's orders give its own time, marked speed and dummies" {
+  tab = open_game()
+  for name in JobName.all {
+    pick(tab, name)
+    expect tab.texts(css(".terms"))
+      == ["{name.seconds} seconds · arrive below {name.speed_limit} km/h"]
+    expect tab.texts(css(".swatch")) == Job(name).dummies.map(trousers => Text(trousers.label))
+  }
 }
 
 test "passing on the first whistle earns three stars, and leads to the next slide" {

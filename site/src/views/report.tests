@@ -16,6 +16,8 @@ test "each outcome shows when its dummy gets there, and the verdict after the la
   wait(3s)
   expect outcomes(tab) == ["Stuck on hump 1", "Stuck on hump 1"]
   expect tab.is_visible("Not shiny enough") and tab.is_focused("Touch it up")
+  expect tab.texts(css(".explanation"))
+    == ["Add polish on the way up to where they stuck, and try them again."]
 }
 
 test "touching up keeps the polish, and starting over takes it off" {
@@ -42,6 +44,10 @@ test "the third whistle is the last" {
 
   whistle_and_skip(tab)
   expect tab.is_visible("That was the last whistle") and not tab.is_visible("Touch it up")
+  expect tab.texts(css(".explanation")) == ["Someone's still stuck. Start over with a bare slide."]
+  tab.click("Start over")
+  whistle_and_skip(tab)
+  expect tab.is_visible("The Tiddler · whistle 1 of 3")
 }
 
 test "a coat on everything sends the dummies down too fast" {
@@ -63,6 +69,8 @@ test "a dummy that flew off means starting over, even if another stuck" {
   expect tab.texts(css(".explanation"))
     == ["Polish doesn't come off. Start over with less, and keep the dips dull."]
   expect tab.texts(css(".actions button")) == ["Start over", "All slides"]
+  tab.click("Start over")
+  expect gauge(tab, "underfoot") == "Dull" and gauge(tab, "clock") == "0:50"
 }
 
 test "time runs out with a key still down, and the overtime starts with it let go" {
