@@ -1,6 +1,7 @@
 import ./rules/helpers { coated }
-import ./rules/jobs { Job }
+import ./rules/jobs { Job, JobName }
 import ./rules/slide { Slope }
+import ./rules/surface { Coats }
 
 fn run_on(slide: Slide, coats: Int) -> Run {
   Run(slide, Ride(slide, coated(slide, _ => coats), :denim, 18), 0)
@@ -47,4 +48,21 @@ test "dummies that pass line up on the mat" {
   poses = List.filled_by(5, order => Run(slide, ride, order).pose(slide, 60.0))
   expect poses.all(pose => pose.act == :cheering)
   expect poses.map(pose => pose.x.to_fixed(1)) == ["6.3", "5.2", "4.1", "3.0", "1.9"]
+}
+
+test "on any polish, a dummy is shown on the slide up to its ending, and cheers just if it passed" (
+  pattern: [Coats; 64],
+) {
+  job = Job(each(JobName.all))
+  lighter = each(0, 2)
+  for order, ride in job.send_dummies(coated(job.slide, panel => pattern[panel] - lighter)) {
+    run = Run(job.slide, ride, order)
+    for step, time in run.times {
+      pose = run.pose(job.slide, time)
+      expect pose.x.is_near(0.25 * F64(step), 0.001)
+        and pose.y.is_near(job.slide.height(pose.x), 0.001)
+    }
+
+    expect (run.pose(job.slide, run.curtain_time()).act == :cheering) == (ride.ending == :passed)
+  }
 }

@@ -1,5 +1,7 @@
 import ./rules/helpers { coated }
+import ./rules/jobs { JobName }
 import ./rules/slide { Slope }
+import ./rules/surface { Coats }
 
 fn told(job: Job, coats: fn(Int) -> Int) -> List<Text> {
   job.send_dummies(coated(job.slide, coats)).map(ride => outcome(job, ride))
@@ -16,4 +18,27 @@ test "an outcome names the hump or the speed" {
 test "a dummy that stops beyond the last hump isn't said to be on one" {
   level = Job { ..Job(:tiddler), slide: Slide([Slope { panels: 9, rise: 0.0 }]) }
   expect told(level, _ => 0)[0] == "Stopped short of the end"
+}
+
+// Counts from one, and goes up by one halfway between each crest and the next.
+fn nearest_hump(slide: Slide, x: F64) -> Int {
+  crests = slide.crests()
+  1 + List
+    .filled_by(crests.size - 1, i => (crests[i] + crests[i + 1]) / 2.0)
+    .count(half => half < x)
+}
+
+test "a dummy that failed on a hump is said to be on the nearest one" (pattern: [Coats; 64]) {
+  job = Job(each(JobName.all))
+  lighter = each(0, 1, 2)
+  for ride in job.send_dummies(coated(job.slide, panel => pattern[panel] - lighter)) {
+    x = meters(ride.reach())
+    hump = nearest_hump(job.slide, x)
+    if ride.ending == :flew_off { expect outcome(job, ride) == "Flew off hump {hump}" }
+    if ride.ending == :stuck {
+      is_near_the_end = x > meters(job.slide.length()) - 9.0
+      expect outcome(job, ride)
+        == if is_near_the_end { "Stopped short of the end" } else { "Stuck on hump {hump}" }
+    }
+  }
 }

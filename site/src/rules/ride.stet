@@ -43,6 +43,10 @@ pub fn Ride.new(
   claim result.trousers == trousers and follows(result.heads, slide, surface, trousers)
   claim is_judged(result, slide, speed_limit)
 
+  // The speed that the player is told never contradicts the judgment.
+  claim if result.ending == :passed { result.last_speed() < speed_limit * 10 }
+  claim if result.ending == :too_fast { result.last_speed() >= speed_limit * 10 }
+
   // No surface gives a dummy more speed than it would get by falling.
   claim every i in 0..result.heads.size - 1 {
     result.heads[i + 1] <= max(result.heads[i] + slide.steps[i].drop, 0)
