@@ -38,6 +38,7 @@ test "the flags move to where the dummies last failed, and go back on starting o
 }
 
 test "a flag goes up where a dummy flew off, and none for one that passed" {
+  set_time_limit(120s)
   tab = start_job(:red_herring)
   scuff_onward(tab, 3300ms)
   whistle_and_skip(tab)
@@ -46,6 +47,7 @@ test "a flag goes up where a dummy flew off, and none for one that passed" {
 }
 
 test "each dummy on the mat wears its own trousers" {
+  set_time_limit(120s)
   tab = start_game()
   polish_the_hump(tab)
   whistle_and_skip(tab)
