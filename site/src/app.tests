@@ -1,5 +1,5 @@
-import test_tabs { BrowserTab, open_blank_tab, role, wait }
-import ./page_helpers { gauge, hold, open_game, start_game }
+import test_tabs { BrowserTab, role, wait }
+import ./page_helpers { gauge, hold, open_game, open_on_phone, start_game }
 import ./rules/jobs { Job }
 import ./rules/shift { Shift }
 import ./rules/skater { Controls }
@@ -142,11 +142,7 @@ fn is_on_screen(tab: BrowserTab, target: Str, width: Int, height: Int) -> Bool {
 
 test "the controls fit on a phone, either way up" {
   (width, height) = each((360, 700), (800, 370))
-  tab = open_blank_tab()
-  tab.add_touch_screen()
-  tab.resize(width, height)
-  tab.visit("/")
-  tab.set_frame_rate(4)
+  tab = open_on_phone(width, height)
   expect ["Start the shift", "How to play"].all(label => is_on_screen(tab, label, width, height))
   tab.tap("Start the shift")
   labels = ["Back", "Onward", "Crouch", "Scuff", "Whistle", "Pause"]

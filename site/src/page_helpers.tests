@@ -1,4 +1,4 @@
-import test_tabs { BrowserTab, css, open_tab, wait }
+import test_tabs { BrowserTab, css, open_blank_tab, open_tab, wait }
 import ./rules/jobs { JobName }
 
 // Every frame has to be painted, so the tests use a small window and few frames.
@@ -6,6 +6,16 @@ pub fn open_game() -> BrowserTab {
   tab = open_tab("/")
   tab.resize(900, 600)
   tab.set_frame_rate(10)
+  tab
+}
+
+// A touch screen makes the buttons, and so the cards, taller.
+pub fn open_on_phone(width: Int, height: Int) -> BrowserTab {
+  tab = open_blank_tab()
+  tab.add_touch_screen()
+  tab.resize(width, height)
+  tab.visit("/")
+  tab.set_frame_rate(4)
   tab
 }
 
