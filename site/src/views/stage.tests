@@ -1,7 +1,12 @@
-import test_tabs { BrowserTab, css, wait }
-import ../page_helpers { open_on_phone }
+import test_tabs { BoundingBox, BrowserTab, css, wait }
+import ../camera { mat_length }
+import ../page_helpers { open_on_phone, pick }
 import ../paint/dummy { cloth_color }
 import ../paint/pixels { hex_at }
+import ../replay { Run }
+import ../rules/helpers { coated }
+import ../rules/jobs { Job, JobName }
+import ../rules/slide { Slide, meters }
 
 with test_tabs
 
@@ -31,4 +36,83 @@ test "on a phone, the first screen shows the slide as far as its green mat" {
   tab = open_on_phone(667, 320)
   wait(2s)
   expect shows_beside_the_card(tab, "#39b3a3", 220, 300)
+}
+
+// A window with the card that it's showing now.
+data Layout { screen: Screen, card: BoundingBox }
+
+fn layout_of(tab: BrowserTab) -> Layout {
+  scene = tab.bounding_box(css(".scene"))
+  Layout {
+    screen: Screen { width: scene.width, height: scene.height },
+    card: tab.bounding_box(css(".sheet")),
+  }
+}
+
+fn Layout.shows(self, camera: Camera, point: (F64, F64)) -> Bool {
+  x = @screen.width / 2.0 + (point.0 - camera.x) * camera.scale
+  y = camera.screen_y(@screen, point.1)
+  0.0 <= x <= @screen.width
+    and 0.0 <= y <= @screen.height
+    and not @card.overlaps(BoundingBox { x, y, width: 1.0, height: 1.0 })
+}
+
+// A flag is 2 m tall, and the top of the speed sign is 4.7 m above the finish.
+fn expect_the_whole_slide(layout: Layout, slide: Slide) {
+  (camera, finish) = (Camera.overview(layout.screen, slide), meters(slide.length()))
+  for x in List.filled_by(101, i => (finish + mat_length) * F64(i) / 100.0) {
+    expect [0.0, 2.0].all(above => layout.shows(camera, (x, slide.height(x) + above)))
+  }
+
+  expect layout.shows(camera, (finish, 4.7))
+
+  // It hasn't been shrunk to a speck to get there.
+  expect camera.scale * finish > layout.screen.width / 5.0
+}
+
+// The camera lags behind, as it does on the page. A dummy is 1.6 m tall as it sits.
+fn expect_every_dummy(layout: Layout, job: Job, coats: fn(Int) -> Int) {
+  rides = job.send_dummies(coated(job.slide, coats))
+  runs = List.filled_by(rides.size, order => Run(job.slide, rides[order], order))
+  var camera = Camera.following(layout.screen, job.slide, Skater {}), time = 0.0
+  loop {
+    time += 0.13
+    poses = runs.filter(run => time < run.curtain_time()).map(run => run.pose(job.slide, time))
+    wanted = Camera.framing(layout.screen, poses.map(pose => (pose.x, pose.y))) else return
+    camera.approach(wanted, 0.1)
+    if time < 1.1 { continue }
+    for pose in poses {
+      expect [0.0, 1.6].all(above => layout.shows(camera, (pose.x, pose.y + above)))
+    }
+
+    expect camera.scale > 3.0
+  }
+}
+
+test "in any window, no card hides a dummy that's riding, or any part of the whole slide" {
+  set_time_limit(180s)
+  (width, height) = each(
+    (320, 568),
+    (390, 664),
+    (568, 320),
+    (667, 320),
+    (844, 340),
+    (900, 540),
+    (768, 950),
+    (1280, 650),
+  )
+  tab = open_on_phone(width, height)
+  for name in JobName.all {
+    job = Job(name)
+    pick(tab, name)
+    expect_the_whole_slide(layout_of(tab), job.slide)
+    tab.tap("Start the shift")
+    tab.tap("Whistle")
+    riding = layout_of(tab)
+    expect_every_dummy(riding, job, panel => job.coats_wanted(panel))
+    for coats in 0..=3 { expect_every_dummy(riding, job, _ => coats) }
+    tab.tap("Skip to the verdict")
+    expect_the_whole_slide(layout_of(tab), job.slide)
+    tab.tap("All slides")
+  }
 }
