@@ -1,12 +1,19 @@
 // Helpers for reading a canvas back.
-import test_tabs { BrowserTab, role, wait }
-import ../camera { Camera, Screen }
+import test_tabs { BrowserTab, css, role, wait }
+import ../camera { Camera, Card, Screen }
 import ../rules/jobs { Job, JobName }
 import ../rules/slide { Slide }
 
 pub fn hex_at(tab: BrowserTab, canvas: Str, x: F64, y: F64) -> Text {
   color = tab.color_at(role(:img, canvas), x, y)
   "#{color.r.hex(2)}{color.g.hex(2)}{color.b.hex(2)}"
+}
+
+// The window, with the card that it's showing now.
+pub fn screen_with_card(tab: BrowserTab) -> Screen {
+  (scene, box) = (tab.bounding_box(css(".scene")), tab.bounding_box(css(".sheet")))
+  card = Card { left: box.x, bottom: box.y + box.height }
+  Screen { width: scene.width, height: scene.height, card }
 }
 
 pub fn middle_of(panel: Int) -> F64 { F64(panel) * 1.5 + 0.75 }
@@ -37,23 +44,21 @@ pub fn plan_color(tab: BrowserTab, slide: Slide, x: F64, above: F64, right: F64 
   hex_at(tab, "Plan of the whole slide", across / 2.0, down / 2.0)
 }
 
-// This is large enough to make out each bulb on the longest slide.
-const screen = Screen { width: 3600.0, height: 1400.0 }
-
 // A tab that shows the whole of a slide.
-pub data Overview { tab: BrowserTab, slide: Slide, camera: Camera }
+pub data Overview { tab: BrowserTab, slide: Slide, screen: Screen, camera: Camera }
 
-// Enlarges the window, and waits for the camera to settle.
+// Enlarges the window enough to make out each bulb on the longest slide, and waits for the camera
+// to settle.
 pub fn overview_of(tab: BrowserTab, name: JobName) -> Overview {
   tab.set_frame_rate(4)
   tab.resize(3600, 1400)
   wait(4s)
-  slide = Job(name).slide
-  Overview { tab, camera: Camera.overview(screen, slide), slide }
+  (slide, screen) = (Job(name).slide, screen_with_card(tab))
+  Overview { tab, camera: Camera.overview(screen, slide), slide, screen }
 }
 
 // `above` is in meters from the middle of the surface.
 pub fn Overview.color(self, x: F64, above: F64) -> Text {
-  y = @camera.screen_y(screen, @slide.height(x) + above)
-  hex_at(@tab, "The slide", screen.width / 2.0 + (x - @camera.x) * @camera.scale, y)
+  y = @camera.screen_y(@screen, @slide.height(x) + above)
+  hex_at(@tab, "The slide", @screen.width / 2.0 + (x - @camera.x) * @camera.scale, y)
 }

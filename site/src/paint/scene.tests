@@ -1,14 +1,14 @@
 import test_tabs { BrowserTab, wait }
 import ../page_helpers { hold, open_game, polish_the_hump, start_game, whistle_and_skip }
 import ../rules/jobs { Job }
-import ./pixels { coats_colored, hex_at, middle_of, plan_color }
+import ./pixels { coats_colored, hex_at, middle_of, plan_color, screen_with_card }
 
 with test_tabs
 
 // The color at a place on the first slide, once the camera has pulled back to show all of it.
 // `above` is in meters from the middle of the surface.
 fn scene_color(tab: BrowserTab, x: F64, above: F64) -> Text {
-  (screen, slide) = (Screen { width: 900.0, height: 600.0 }, Job(:tiddler).slide)
+  (screen, slide) = (screen_with_card(tab), Job(:tiddler).slide)
   camera = Camera.overview(screen, slide)
   y = camera.screen_y(screen, slide.height(x) + above)
   hex_at(tab, "The slide", 450.0 + (x - camera.x) * camera.scale, y)

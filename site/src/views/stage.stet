@@ -1,6 +1,7 @@
 // The main canvas, and the loop that moves the game on and paints it.
 import browser
-import ../camera { Camera, Screen }
+import page
+import ../camera { Camera, Card, Screen }
 import ../game
 import ../paint/scene { Cast }
 import ../rules/skater { Skater }
@@ -37,7 +38,8 @@ fn animate(canvas: HTMLCanvasElement) {
 
 fn current_screen() -> Screen {
   (width, height) = Window.size()
-  Screen { width: F64(max(width, 1)), height: F64(max(height, 1)) }
+  card = page.rect(".sheet").map(box => Card { left: box.x, bottom: box.y + box.height })
+  Screen { width: F64(max(width, 1)), height: F64(max(height, 1)), card }
 }
 
 fn wanted_view(screen: Screen) -> Camera {

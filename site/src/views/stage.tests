@@ -2,7 +2,7 @@ import test_tabs { BoundingBox, BrowserTab, css, wait }
 import ../camera { mat_length }
 import ../page_helpers { open_on_phone, pick }
 import ../paint/dummy { cloth_color }
-import ../paint/pixels { hex_at }
+import ../paint/pixels { hex_at, screen_with_card }
 import ../replay { Run }
 import ../rules/helpers { coated }
 import ../rules/jobs { Job, JobName }
@@ -42,11 +42,7 @@ test "on a phone, the first screen shows the slide as far as its green mat" {
 data Layout { screen: Screen, card: BoundingBox }
 
 fn layout_of(tab: BrowserTab) -> Layout {
-  scene = tab.bounding_box(css(".scene"))
-  Layout {
-    screen: Screen { width: scene.width, height: scene.height },
-    card: tab.bounding_box(css(".sheet")),
-  }
+  Layout { screen: screen_with_card(tab), card: tab.bounding_box(css(".sheet")) }
 }
 
 fn Layout.shows(self, camera: Camera, point: (F64, F64)) -> Bool {
