@@ -1,6 +1,7 @@
 import test_tabs { css, wait }
 import ../page_helpers {
-  gauge, outcomes, polish_everything, scuff_onward, start_game, start_job, whistle_and_skip,
+  gauge, open_on_phone, outcomes, pick, polish_everything, scuff_onward, start_game, start_job,
+  whistle_and_skip,
 }
 
 with test_tabs
@@ -85,4 +86,23 @@ test "time runs out with a key still down, and the overtime starts with it let g
   tab.click("Touch it up")
   wait(2s)
   expect gauge(tab, "clock") == "0:30" and tab.attribute("Back", "aria-pressed") == "false"
+}
+
+test "on a phone, a second tap on Skip doesn't throw the polish away" {
+  tab = open_on_phone(740, 280)
+  pick(tab, :leviathan)
+  tab.tap("Start the shift")
+  tab.tap("Scuff")
+  wait(500ms)
+  tab.tap("Whistle")
+  tab.point_at("Skip to the verdict", 220.0, 20.0)
+  for _ in 0..2 {
+    tab.pointer_down()
+    tab.pointer_up()
+    wait(250ms)
+  }
+
+  expect tab.is_visible("Not shiny enough")
+  tab.tap("Touch it up")
+  expect gauge(tab, "underfoot") == "Buffed"
 }
