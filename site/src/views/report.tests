@@ -1,8 +1,9 @@
-import test_tabs { css, wait }
+import test_tabs { BrowserTab, css, wait }
 import ../page_helpers {
   gauge, open_on_phone, outcomes, pick, polish_everything, scuff_onward, start_game, start_job,
   whistle_and_skip,
 }
+import ../rules/jobs { JobName }
 
 with test_tabs
 
@@ -105,4 +106,28 @@ test "on a phone, a second tap on Skip doesn't throw the polish away" {
   expect tab.is_visible("Not shiny enough")
   tab.tap("Touch it up")
   expect gauge(tab, "underfoot") == "Buffed"
+}
+
+// Taps a button, and expects that none of those which it brings up is where the finger still is.
+fn tap_clear_of(tab: BrowserTab, tapped: Str, costly: [Text]) {
+  finger = tab.bounding_box(tapped)
+  tab.tap(tapped)
+  expect costly.filter(label => tab.bounding_box(label).overlaps(finger)) == []
+}
+
+test "in any window, tapping a button twice never costs the polish or a whistle" {
+  set_time_limit(120s)
+  (width, height) = each((320, 568), (568, 260), (740, 280), (844, 340), (1280, 650))
+  tab = open_on_phone(width, height)
+  for name in JobName.all {
+    pick(tab, name)
+    tap_clear_of(tab, "Start the shift", ["Whistle"])
+    tap_clear_of(tab, "Pause", ["Start over", "All slides"])
+    tap_clear_of(tab, "Back to work", ["Whistle"])
+    tab.tap("Whistle")
+    tap_clear_of(tab, "Skip to the verdict", ["Start over", "All slides"])
+    tap_clear_of(tab, "Touch it up", ["Whistle"])
+    tab.tap("Pause")
+    tab.tap("All slides")
+  }
 }
