@@ -21,7 +21,10 @@ pub view Report() {
         if game.verdict is some(verdict) { {wording.headline(verdict)} } else { "Here they come…" }
       </h2>
     </hgroup>
-    if game.verdict == some(:approved) {
+    // This is above the outcomes, so that "Start over" never comes up under a finger meant for it.
+    if game.verdict is none {
+      <button class="small" on.click={game.skip_to_verdict()}>"Skip to the verdict"</button>
+    } else if game.verdict == some(:approved) {
       <p class="award">
         <StarRow stars={game.shift.stars()}/>
         <small>"{game.progress.total()} of {JobName.all.size * 3} on the pier"</small>
@@ -31,8 +34,6 @@ pub view Report() {
     if game.verdict is some(verdict) {
       <p class="explanation">{wording.explanation(verdict)}</p>
       <NextSteps verdict={verdict}/>
-    } else {
-      <button class="small" on.click={game.skip_to_verdict()}>"Skip to the verdict"</button>
     }
   </section>
 }
