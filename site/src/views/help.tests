@@ -1,5 +1,5 @@
-import test_tabs { role, wait }
-import ../page_helpers { gauge, open_game, start_game }
+import test_tabs { css, role, wait }
+import ../page_helpers { gauge, open_game, open_on_phone, start_game }
 
 with test_tabs
 
@@ -9,6 +9,19 @@ test "the instructions open from the first screen, and close again" {
   expect tab.is_visible(role(:dialog, "How to play")) and not tab.is_visible("Start over")
   tab.click("Got it")
   expect not tab.is_visible(role(:dialog))
+}
+
+test "in any window, the instructions open at their start, with every button in reach" {
+  (width, height) = each((320, 568), (390, 664), (667, 320), (1280, 500))
+  tab = open_on_phone(width, height)
+  opener = each("How to play", "Pause")
+  if opener == "Pause" { tab.tap("Start the shift") }
+  tab.tap(opener)
+  wait(500ms)
+  dialog = tab.bounding_box(role(:dialog))
+  for box in tab.bounding_boxes(css("dialog h2, dialog button")) {
+    expect dialog.y <= box.y and box.y + box.height <= dialog.y + dialog.height
+  }
 }
 
 test "a pause stops the clock and lets go of the keys, until she moves again" {
