@@ -41,7 +41,7 @@ pub view Help() {
       </li>
     </ul>
     <shortcuts.Sheet commands={commands.all}/>
-    <div class="actions">
+    <div class="actions help-actions">
       <button class="primary" autofocus on.click={game.close_help()}>
         if game.is_on_the_job { "Back to work" } else { "Got it" }
       </button>
