@@ -1,5 +1,5 @@
-import test_tabs { role, wait }
-import ./page_helpers { open_game, start_game }
+import test_tabs { BrowserTab, role, wait }
+import ./page_helpers { gauge, open_game, start_game }
 
 with test_tabs
 
@@ -17,4 +17,34 @@ test "Esc pauses while the tooltip that names it is showing" {
   wait(1s)
   tab.press("escape")
   expect tab.is_visible(role(:dialog, "Paused"))
+}
+
+type Scene = briefing | instructions | waiting | working | paused | rides | verdict
+
+fn open_at(scene: Scene) -> BrowserTab {
+  tab = if scene is :briefing | :instructions { open_game() } else { start_game() }
+  if scene == :instructions { tab.click("How to play") }
+  if scene is :working | :paused { tab.press("right") }
+  if scene == :paused { tab.click("Pause") }
+  if scene is :rides | :verdict { tab.click("Whistle") }
+  if scene == :verdict { tab.click("Skip to the verdict") }
+  tab
+}
+
+test "M switches the sound off and on again on every screen" {
+  tab = open_at(each(Scene.all))
+  for muted in ["true", "false"] {
+    tab.press("m")
+    expect tab.stored(:local, "muted") == muted
+  }
+}
+
+test "one Esc stops a running clock, wherever the pointer or the focus is" {
+  tab = open_at(:working)
+  control = each("Whistle", "Pause", "Scuff")
+  if each(true, false) { tab.hover(control) } else { tab.focus(control) }
+  wait(1500ms)
+  tab.press("escape")
+  wait(2s)
+  expect tab.is_visible(role(:dialog, "Paused")) and gauge(tab, "clock") == "0:59"
 }
