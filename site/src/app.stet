@@ -1,5 +1,4 @@
 // Polish as You Go: a game of tuning a giant slide while skating on it.
-import widgets/shortcuts
 import widgets/tooltips { Tooltips }
 import ./commands
 import ./game
@@ -25,13 +24,8 @@ claim before Job.coats_wanted(job, _) { job.shows_coats }
 // Only a whistle and the sound's switch save anything.
 claim never uses Storage.set except [game.blow_whistle, sound.toggle]
 
-var listener = shortcuts.Listener()
-
-// This is apart from `key_down` so that the proof about stars needn't look into the listener.
-fn command_for(event: KeyEvent) -> commands.Action? { @listener.press(event, commands.all) }
-
 fn key_down(event: KeyEvent) {
-  if command_for(event) is some(action) { return commands.run(action) }
+  if commands.key_down(event) { return }
   if not game.is_on_the_job or event.ctrl or event.meta or event.alt { return }
   move = move_for(event.code) else return
   event.prevent_default()
@@ -56,6 +50,7 @@ view Page() {
       <Report/>
     }
     if game.shows_help { <Help/> }
-    <Tooltips/>
+    // A tooltip takes Escape for itself, and that key has to stop a running clock.
+    if game.phase != :working { <Tooltips/> }
   </main>
 }

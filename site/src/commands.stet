@@ -12,10 +12,27 @@ pub const all: List<Command<Action>> = [
   Command { id: :mute, label: "Sound on or off", keys: "m" },
 ]
 
-pub fn run(action: Action) {
+var listener = shortcuts.Listener()
+
+// Runs this key's command, and returns whether it has one. A dialog keeps its keys from the page,
+// so both call this.
+pub fn key_down(event: KeyEvent) -> Bool {
+  action = command_for(event) else return false
+  run(action)
+  true
+}
+
+// This is apart from `key_down` so that the proof about stars needn't look into the listener.
+fn command_for(event: KeyEvent) -> Action? { @listener.press(event, all) }
+
+fn run(action: Action) {
   match action {
-    :whistle => game.blow_whistle()
-    :pause => if game.is_on_the_job { game.open_help() }
+    :whistle => if not game.shows_help { game.blow_whistle() }
+    :pause => if game.shows_help {
+      game.close_help()
+    } else if game.is_on_the_job {
+      game.open_help()
+    }
     :mute => sound.toggle()
   }
 }

@@ -48,3 +48,10 @@ test "one Esc stops a running clock, wherever the pointer or the focus is" {
   wait(2s)
   expect tab.is_visible(role(:dialog, "Paused")) and gauge(tab, "clock") == "0:59"
 }
+
+test "the buttons have their tooltips while the clock waits" {
+  tab = open_at(:waiting)
+  tab.hover("Pause")
+  wait(1s)
+  expect tab.has_text(role(:tooltip), "Esc")
+}

@@ -10,7 +10,12 @@ import ../sound
 pub view Help() {
   live title = if game.is_on_the_job { "Paused" } else { "How to play" }
 
-  <Dialog class="help" aria-label={@title} on.close={game.close_help()}>
+  <Dialog
+    class="help"
+    aria-label={@title}
+    on.close={game.close_help()}
+    on.keydown={_ = commands.key_down(event)}
+  >
     <h2>{@title}</h2>
     <ul>
       <li>
