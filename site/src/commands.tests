@@ -55,3 +55,20 @@ test "the buttons have their tooltips while the clock waits" {
   wait(1s)
   expect tab.has_text(role(:tooltip), "Esc")
 }
+
+test "Space that's still held from scuffing doesn't dismiss the verdict" {
+  tab = start_game()
+  tab.key_down("space")
+  tab.press("t")
+  wait(8s)
+  tab.key_repeat("space")
+  tab.key_up("space")
+  expect tab.is_visible("Not shiny enough")
+}
+
+test "holding Esc leaves the game paused" {
+  tab = open_at(:working)
+  tab.key_down("escape")
+  tab.key_repeat("escape")
+  expect tab.is_visible(role(:dialog, "Paused"))
+}
