@@ -1,4 +1,4 @@
-import test_tabs { BrowserTab, role, wait }
+import test_tabs { BrowserTab, css, role, wait }
 import ./page_helpers { gauge, open_game, start_game }
 
 with test_tabs
@@ -71,4 +71,37 @@ test "holding Esc leaves the game paused" {
   tab.key_down("escape")
   tab.key_repeat("escape")
   expect tab.is_visible(role(:dialog, "Paused"))
+}
+
+// Which screen is showing, and whether the sound is off.
+fn outline(tab: BrowserTab) -> (List<Text>, Text?) {
+  (tab.texts(css("h2, .tools")), tab.stored(:local, "muted"))
+}
+
+test "on every screen, a key's repeats do nothing that its press didn't" {
+  set_time_limit(120s)
+  tab = open_at(each(Scene.all))
+  for key in ["m", "escape", "escape", "t", "enter"] {
+    tab.key_down(key)
+    pressed = outline(tab)
+    for _ in 0..2 {
+      tab.key_repeat(key)
+      expect outline(tab) == pressed
+    }
+
+    tab.key_up(key)
+  }
+}
+
+test "a key that's held from an earlier screen presses nothing on the next" {
+  set_time_limit(120s)
+  tab = open_at(:working)
+  tab.key_down("space")
+  route = ["Pause", "Back to work", "Whistle", "Skip to the verdict", "All slides"]
+  steps = each(1..=5)
+  for button in route[..steps] { tab.click(button) }
+  reached = outline(tab)
+  tab.key_repeat("space")
+  tab.key_up("space")
+  expect outline(tab) == reached
 }
