@@ -17,8 +17,10 @@ var listener = shortcuts.Listener()
 // Runs this key's command, and returns whether it has one. A dialog keeps its keys from the page,
 // so both call this.
 pub fn key_down(event: KeyEvent) -> Bool {
+  // A key that's still down from an earlier screen mustn't press the button that now has the focus.
+  if event.repeat and event.key is " " | "Enter" { event.prevent_default() }
   action = command_for(event) else return false
-  run(action)
+  if not event.repeat { run(action) }
   true
 }
 
