@@ -6,7 +6,7 @@ import ./sound
 pub type Action = whistle | pause | mute
 
 // The whistle is well away from the skating keys, since blowing it by mistake costs a star.
-pub const all: List<Command<Action>> = [
+pub live all: List<Command<Action>> = [
   Command { id: :whistle, label: "Whistle for the test", keys: "t" },
   Command { id: :pause, label: "Pause", keys: "escape" },
   Command { id: :mute, label: "Sound on or off", keys: "m" },
@@ -25,7 +25,7 @@ pub fn key_down(event: KeyEvent) -> Bool {
 }
 
 // This is apart from `key_down` so that the proof about stars needn't look into the listener.
-fn command_for(event: KeyEvent) -> Action? { @listener.press(event, all) }
+fn command_for(event: KeyEvent) -> Action? { @listener.press(event, @all) }
 
 fn run(action: Action) {
   match action {
