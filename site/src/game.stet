@@ -16,7 +16,7 @@ const replay_pace = 1.3
 // The clock waits at `ready` until the apprentice moves, both at the start and after a pause.
 pub type Phase = briefing | ready | working | watching | judged
 
-live saved = storage.slot("progress", Progress {})
+live saved = storage.slot("progress", Progress())
 pub live progress = @saved.value
 
 pub var phase = Phase.briefing

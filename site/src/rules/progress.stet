@@ -3,8 +3,16 @@ import json { Json }
 import ./jobs { JobName }
 import ./shift { Stars }
 
-pub data Progress { best: Map<JobName, Stars> = Map() }
+// `best` is private, so that stars can only get into it by `record`, which app.stet's claim is
+// about.
+pub type Progress { best: Map<JobName, Stars> = Map() }
 pub Progress is Json
+
+pub fn Progress.new() -> Progress {
+  claim every job: JobName { result.stars(job) == 0 }
+
+  Progress {}
+}
 
 pub fn Progress.stars(self, job: JobName) -> Stars { @best.get(job) else 0 }
 
@@ -23,7 +31,7 @@ pub fn Progress.next_job(self) -> JobName {
 }
 
 test "a worse result doesn't replace a better one" {
-  var progress = Progress {}
+  var progress = Progress()
   progress.record(:tiddler, 2)
   progress.record(:tiddler, 1)
   progress.record(:kraken, 3)
