@@ -60,10 +60,13 @@ pub fn Skater.advance(edit self, slide: Slide, surface: Surface, controls: Contr
     :sprawled(_) | :airborne(_, _) => true
   }
 
-  // On the slide, she meets the friction of the panel that she's on, as a dummy in denim would.
+  // On the slide, she meets its slope where she stands, and the friction of the panel that she's
+  // on, as a dummy in denim would.
   claim Skater.skate.calls.size == if was_flying { 0 } else { 1 }
-  claim before Skater.skate(_, _, friction, _) {
-    identical(friction, F64(friction_of(surface.coats[old @place / panel_length])) / 1000.0)
+  claim before Skater.skate(_, contour, friction, push) {
+    identical(contour, slide.contour(meters(old @place)))
+      and identical(friction, F64(friction_of(surface.coats[old @place / panel_length])) / 1000.0)
+      and push == controls.push
   }
 
   if @posture is :airborne(height, climb) {
