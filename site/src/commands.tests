@@ -105,3 +105,11 @@ test "a key that's held from an earlier screen presses nothing on the next" {
   tab.key_up("space")
   expect outline(tab) == reached
 }
+
+test "Space presses the pause screen's button" {
+  tab = start_game()
+  tab.press("escape")
+  expect tab.is_focused("Back to work")
+  tab.press("space")
+  expect not tab.is_visible(role(:dialog))
+}
