@@ -113,3 +113,18 @@ test "Space presses the pause screen's button" {
   tab.press("space")
   expect not tab.is_visible(role(:dialog))
 }
+
+test "on every screen that isn't for skating, Space and Enter both press the focused button" {
+  set_time_limit(120s)
+  (scene, button) = each(
+    (Scene.briefing, "Start the shift"),
+    (Scene.instructions, "Got it"),
+    (Scene.paused, "Sound"),
+    (Scene.rides, "Skip to the verdict"),
+    (Scene.verdict, "Touch it up"),
+  )
+  tab = open_at(scene)
+  before = outline(tab)
+  tab.press_in(button, each("space", "enter"))
+  expect outline(tab) != before
+}
