@@ -33,8 +33,10 @@ fn key_down(event: KeyEvent) {
 }
 
 fn key_up(event: KeyEvent) {
-  // Some browsers would click the focused button as Space comes up.
-  if game.is_on_the_job and move_for(event.code) is not none { event.prevent_default() }
+  // Some browsers would click the focused button as Space comes up. Unlike a keydown, this is heard
+  // from the pause screen too, where that click is wanted.
+  is_skating = game.is_on_the_job and not game.shows_help
+  if is_skating and move_for(event.code) is not none { event.prevent_default() }
   game.release(:key(event.code))
 }
 
