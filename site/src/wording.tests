@@ -9,8 +9,9 @@ fn told(job: Job, coats: fn(Int) -> Int) -> List<Text> {
 
 test "an outcome names the hump or the speed" {
   camel = Job(:camel)
-  expect told(camel, _ => 0) == ["Arrived at 13.9 km/h", "Stuck on hump 2", "Stuck on hump 1"]
-  expect told(camel, _ => 1)[0] == "Too fast, at 26.1 km/h"
+  expect told(camel, _ => 0) == ["Arrived at 13.2 km/h", "Stuck on hump 1", "Stuck on hump 1"]
+  expect told(camel, panel => if panel < 3 { 1 } else { 0 })[1] == "Stuck on hump 2"
+  expect told(camel, _ => 1)[0] == "Too fast, at 25.8 km/h"
   expect told(camel, _ => 2)[0] == "Flew off hump 1"
   expect told(Job(:sea_serpent), _ => 1)[0] == "Flew off hump 2"
 }

@@ -21,20 +21,21 @@ fn flag_at(overview: Overview, x: F64) -> Text {
 }
 
 test "the flags move to where the dummies last failed, and go back on starting over" {
-  // These are the two humps and the finish, which the tracksuit always reaches.
-  places = [18.5, 36.25, 52.5]
+  // These are two places on the first hump, one on the second, and the finish, which the tracksuit
+  // always reaches.
+  places = [18.25, 20.0, 36.25, 52.5]
   tab = start_job(:camel)
-  expect flags_on_camel(tab, places) == ["corduroy", "denim", "nobody"]
+  expect flags_on_camel(tab, places) == ["corduroy", "denim", "nobody", "nobody"]
 
   // With a coat on the first fall, denim gets down and corduroy gets one hump further.
   scuff_onward(tab, 2500ms)
   whistle_and_skip(tab)
   tab.click("Touch it up")
-  expect flags_on_camel(tab, places) == ["nobody", "corduroy", "nobody"]
+  expect flags_on_camel(tab, places) == ["nobody", "nobody", "corduroy", "nobody"]
 
   tab.click("Pause")
   tab.click("Start over")
-  expect flags_on_camel(tab, places) == ["corduroy", "denim", "nobody"]
+  expect flags_on_camel(tab, places) == ["corduroy", "denim", "nobody", "nobody"]
 }
 
 test "a flag goes up where a dummy flew off, and none for one that passed" {

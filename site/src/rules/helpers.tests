@@ -33,6 +33,18 @@ pub fn chalked(job: Job) -> List<Int> {
   List.filled_by(job.slide.panel_count, panel => Int(job.coats_wanted(panel)))
 }
 
+// The chalk, and one more coat on each of these panels. They're counted from 1, as the owner does.
+pub fn chalked_and(job: Job, panels: [Int]) -> List<Int> {
+  var coats = chalked(job)
+  for panel in panels { coats[panel - 1] += 1 }
+  coats
+}
+
+// Three coats on all the yellow, and none elsewhere.
+pub fn mirrored(job: Job) -> List<Int> {
+  chalked(job).map(coats => if coats > 0 { 3 } else { 0 })
+}
+
 pub fn work(edit shift: Shift, wanted: [Int]) {
   while shift.is_working { _ = shift.tick(careful_controls(shift, wanted) else return) }
 }

@@ -1,4 +1,4 @@
-import ./helpers { coated }
+import ./helpers { chalked_and, coated, mirrored }
 import ./ride { Ending }
 
 fn endings(job: Job, coats: fn(Int) -> Int) -> List<Ending> {
@@ -12,6 +12,24 @@ fn passes(job: Job, coats: fn(Int) -> Int) -> Bool {
 test "following the chalk passes every job" {
   job = Job(each(JobName.all))
   expect passes(job, panel => job.coats_wanted(panel))
+}
+
+// How each dummy's ride ends, and at what speed, in tenths of a km/h.
+fn arrivals(job: Job, coats: [Int]) -> List<(Ending, Int)> {
+  job.send_dummies(coated(job.slide, panel => coats[panel]))
+    .map(ride => { (ride.ending, ride.last_speed()) })
+}
+
+test "safe patterns near the chalk pass, which failed while each loss was rounded down" {
+  (tiddler, kraken) = (Job(:tiddler), Job(:kraken))
+  expect arrivals(tiddler, chalked_and(tiddler, [6, 7])) == [(:passed, 177), (:passed, 144)]
+  expect arrivals(kraken, chalked_and(kraken, [21, 22, 23]))
+    == [(:passed, 227), (:passed, 200), (:passed, 162), (:passed, 98)]
+}
+
+test "three coats on all the Camel's yellow are too many for the tracksuit" {
+  camel = Job(:camel)
+  expect arrivals(camel, mirrored(camel)) == [(:too_fast, 224), (:passed, 201), (:passed, 169)]
 }
 
 test "an untouched slide leaves someone stuck, and nobody too quick" {

@@ -88,7 +88,8 @@ pub fn speed_of(head: Int) -> Int {
 // brakes the fast ones most, and lighter on a hump. Below zero, it's in the air.
 fn pressure(head: Int, bend: Bend) -> Int { weight + 2 * head * bend }
 
-// The head that rubbing and the air take in one step.
+// The head that rubbing and the air take in one step, to the nearest millimeter. Halves go up.
 fn loss(head: Int, bend: Bend, friction: Int) -> Int {
-  (friction * pressure(head, bend) + 20_000 * head) / (weight * 1000 / step_length)
+  millimeter = weight * 1000 / step_length
+  (friction * pressure(head, bend) + 20_000 * head + millimeter / 2) / millimeter
 }

@@ -23,11 +23,17 @@ test "on the level, each step costs the friction and a little for the air" {
   slide = Slide([Slope { panels: 4, rise: 0.0 }])
   ride = Ride(slide, Surface.dull(4), :denim, 20)
 
-  // That's 18% of 250 mm, and 0.5% of the head.
-  expect ride.heads[..3] == [700, 652, 604]
+  // That's 18% of 250 mm, and 0.5% of the head: 48.5 mm, and then 48.255 mm.
+  expect ride.heads[..3] == [700, 651, 603]
   expect ride.ending == :stuck and ride.last_speed() == 0
-  expect ride.reach() == 4000
+  expect ride.reach() == 3750
 }
+
+// These lose 48.495, 48.5, 48.505 and 49 mm.
+expect [699, 700, 701, 800].map(head => loss(head, 0, 180)) == [48, 49, 49, 49]
+
+// Rubbing takes 31.25 mm and the air 0.25 mm, and it's their sum that's rounded.
+expect loss(50, 0, 125) == 32
 
 test "a dummy sticks on a dull hump, and clears a shiny one" {
   stuck = Ride(one_hump(), Surface.dull(22), :denim, 18)
@@ -44,12 +50,12 @@ test "arriving at just the marked speed is too fast" {
   slide = Slide([Slope { panels: 1, rise: 0.0 }])
   surface = coated(slide, _ => 3)
 
-  // Six steps leave a head of 629 mm in denim, or 12.6 km/h.
+  // Six steps leave a head of 628 mm in denim, or 12.6 km/h.
   expect Ride(slide, surface, :denim, 13).ending == :passed
   expect Ride(slide, surface, :denim, 12).ending == :too_fast
 
-  level = Ride(one_hump(), coated(one_hump(), _ => 1), :corduroy, 20)
-  expect level.last_speed() == 200 and level.ending == :too_fast
+  level = Ride(one_hump(), coated(one_hump(), _ => 1), :denim, 22)
+  expect level.last_speed() == 220 and level.ending == :too_fast
 }
 
 test "slicker trousers arrive faster" {
@@ -103,17 +109,39 @@ test "on every job, rides near the chalk agree with Newton's laws" (changes: Lis
       else job.coats_wanted(panel)
   })
 
-  // A step's loss is rounded down, by half a millimeter on average, and the air takes 0.5% of what
-  // that has saved so far. So a dummy's head creeps up to about 100 mm above Newton's.
-  most_creep = 110.0
+  expect_newtons_rides(job, surface)
+}
+
+// A search found these. The first two end furthest above and below Newton's head, and on the others
+// a dummy sticks or stays on the slide where Newton's just doesn't.
+test "the rides that stray furthest from Newton's laws are within the margins too" {
+  (name, pattern) = each(
+    (JobName.leviathan, "0131001100000001300113001002320012311010113301333311010033333333"),
+    (JobName.sea_serpent, "11033100133200001101011210003310213100011300103"),
+    (JobName.red_herring, "2000020001000030000300000000003130331132"),
+    (JobName.sea_serpent, "23131000011321003210020333030300101200021311011"),
+  )
+  job = Job(name)
+  expect_newtons_rides(job, coated(job.slide, panel => Int(pattern[panel] - '0')))
+}
+
+// How far a dummy's head may be above or below Newton's, in millimeters. Losses round both ways,
+// but a cloth's friction is rounded down, so there's a little more room above.
+const most_above = 60.0
+const most_below = 50.0
+
+// How far the two may differ, either way, on how hard a dummy presses as it lifts off, in m/s².
+const lift_margin = 0.25
+
+fn expect_newtons_rides(job: Job, surface: Surface) {
   for ride in job.send_dummies(surface) {
     (arrival, slowest, lightest) = ride_by_newton(job.slide, surface, ride.trousers)
     match ride.ending {
-      :stuck => expect slowest < 0.0
-      :flew_off => expect lightest < 0.5
+      :stuck => expect head_of(slowest) < most_below
+      :flew_off => expect lightest < lift_margin
       :too_fast | :passed => {
-        expect head_of(slowest) > -most_creep and lightest > 0.0
-        expect 0.0 < F64(ride.heads[ride.heads.size - 1]) - head_of(arrival) < most_creep
+        expect head_of(slowest) > -most_above and lightest > -lift_margin
+        expect -most_below < F64(ride.heads[ride.heads.size - 1]) - head_of(arrival) < most_above
       }
     }
   }

@@ -11,9 +11,16 @@ spec fn friction_on(surface: Surface, index: Int, trousers: Trousers) -> Int {
   friction_of(surface.coats[index / steps_per_panel]) * trousers.cling / 100
 }
 
+// A loss is worked out in four-millionths of a millimeter, and halves go up.
+spec fn nearest_millimeter(loss: Int) -> Int {
+  claim if loss >= 0 { -2_000_000 < result * 4_000_000 - loss <= 2_000_000 }
+
+  (loss + 2_000_000) / 4_000_000
+}
+
 spec fn head_after(head: Int, step: Step, friction: Int) -> Int {
   rubbing = friction * (1_000_000 + 2 * head * step.bend)
-  max(head + step.drop - (rubbing + 20_000 * head) / 4_000_000, 0)
+  max(head + step.drop - nearest_millimeter(rubbing + 20_000 * head), 0)
 }
 
 // The dummy started with the usual shove. It began each step moving and on the slide, and was

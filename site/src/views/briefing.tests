@@ -15,7 +15,7 @@ test "picking a slide shows its orders, and starts that slide" {
   tab.click("Start the shift")
   expect gauge(tab, "clock") == "1:05"
   whistle_and_skip(tab)
-  expect outcomes(tab) == ["Arrived at 13.9 km/h", "Stuck on hump 3", "Stuck on hump 1"]
+  expect outcomes(tab) == ["Arrived at 13.3 km/h", "Stuck on hump 3", "Stuck on hump 1"]
   tab.click("All slides")
   expect stars_on_tabs(tab) == [0, 0, 0, 0, 0, 0]
 }

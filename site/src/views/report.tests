@@ -56,7 +56,7 @@ test "a coat on everything sends the dummies down too fast" {
   tab = start_game()
   polish_everything(tab)
   whistle_and_skip(tab)
-  expect outcomes(tab) == ["Too fast, at 22.3 km/h", "Too fast, at 20.0 km/h"]
+  expect outcomes(tab) == ["Too fast, at 22.0 km/h", "Too fast, at 19.7 km/h"]
   expect tab.count(css(".has-failed")) == 2 and tab.count(css(".has-passed")) == 0
   expect tab.is_visible("Too slick") and not tab.is_visible("Touch it up")
 }
@@ -65,7 +65,7 @@ test "a dummy that flew off means starting over, even if another stuck" {
   tab = start_job(:red_herring)
   scuff_onward(tab, 3300ms)
   whistle_and_skip(tab)
-  expect outcomes(tab) == ["Flew off hump 1", "Arrived at 9.7 km/h", "Stuck on hump 2"]
+  expect outcomes(tab) == ["Flew off hump 1", "Arrived at 8.8 km/h", "Stuck on hump 2"]
   expect tab.count(css(".has-failed")) == 2 and tab.count(css(".has-passed")) == 1
   expect tab.texts(css("h2")) == ["Too slick"]
   expect tab.texts(css(".explanation"))
