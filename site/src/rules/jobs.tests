@@ -1,4 +1,4 @@
-import ./helpers { chalked_and, coated, mirrored }
+import ./helpers { chalked, chalked_and, coated, mirrored }
 import ./ride { Ending }
 
 fn endings(job: Job, coats: fn(Int) -> Int) -> List<Ending> {
@@ -18,6 +18,36 @@ test "following the chalk passes every job" {
 fn arrivals(job: Job, coats: [Int]) -> List<(Ending, Int)> {
   job.send_dummies(coated(job.slide, panel => coats[panel]))
     .map(ride => { (ride.ending, ride.last_speed()) })
+}
+
+// Saved stars were earned against these numbers.
+test "each slide keeps its limit and its time, and each cloth its cling" {
+  expect JobName.all.map(name => Int(name.speed_limit)) == [18, 21, 23, 23, 24, 26]
+  expect JobName.all.map(name => name.seconds) == [60, 45, 50, 65, 65, 80]
+  expect Trousers.all.map(trousers => trousers.cling) == [118, 111, 100, 92, 85]
+}
+
+table speeds_on_the_chalk(name: JobName) -> List<Int> {
+  :tiddler     => [158, 118]
+  :camel       => [195, 164, 114]
+  :red_herring => [211, 150, 90]
+  :sea_serpent => [214, 183, 95]
+  :kraken      => [219, 191, 150, 73]
+  :leviathan   => [246, 220, 185, 130, 74]
+}
+
+test "on the chalk, each dummy arrives at the speed that the owner gives" {
+  job = Job(each(JobName.all))
+  expect arrivals(job, chalked(job))
+    == speeds_on_the_chalk(job.name).map(speed => (Ending.passed, speed))
+}
+
+test "one coat near the Leviathan's finish takes satin over its limit" {
+  job = Job(:leviathan)
+  over = arrivals(job, chalked_and(job, [61, 62, 63, 64]))
+  expect over[0] == (:too_fast, 262)
+  under = arrivals(job, chalked_and(job, [62, 63, 64]))
+  expect under[0] == (:passed, 256) and under.all(((ending, _)) => ending == :passed)
 }
 
 test "safe patterns near the chalk pass, which failed while each loss was rounded down" {

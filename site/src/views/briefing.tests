@@ -30,6 +30,20 @@ test "every slide's orders give its own time, marked speed and dummies" {
   }
 }
 
+test "the six clocks start at 60, 45, 50, 65, 65 and 80 seconds" {
+  tab = open_game()
+  var clocks = List<Text>()
+  for name in JobName.all {
+    pick(tab, name)
+    tab.click("Start the shift")
+    clocks.push(gauge(tab, "clock"))
+    tab.click("Pause")
+    tab.click("All slides")
+  }
+
+  expect clocks == ["1:00", "0:45", "0:50", "1:05", "1:05", "1:20"]
+}
+
 test "passing on the first whistle earns three stars, and leads to the next slide" {
   tab = start_game()
   polish_the_hump(tab)
