@@ -3,28 +3,70 @@ import ./rules/jobs { Mark }
 import ./rules/shift { Shift }
 import ./rules/surface { panel_at }
 
-pub table Tip | text: Str {
-  push_off    | "The clock waits until you move."
-  find_chalk  | "Skate to the yellow chalk."
-  scuff_here  | "Hold Scuff along the yellow chalk."
-  come_back   | "One coat a pass. Turn back for another."
-  enough      | "That's enough coats here."
-  your_call   | "Shine this stretch. How much is up to you."
-  keep_dull   | "No scuffing on the blue chalk."
-  crouch      | "Slippery, isn't it? Crouch to gather speed."
-  airborne    | "You can't polish from up there!"
-  brake       | "Oof. Push the other way to brake."
-  finished    | "That's all the chalk. Blow the whistle!"
+pub type Tip =
+  | push_off
+  | find_chalk
+  | scuff_here
+  | come_back
+  | enough
+  | your_call
+  | keep_dull
+  | crouch
+  | airborne
+  | brake
+  | finished
+  | overdone(extra_coats: Int)
+
+pub fn Tip.text(self) -> Text {
+  claim (result == "That's all the chalk. Blow the whistle!") == (self == :finished)
+
+  match self {
+    :push_off => "The clock waits until you move."
+    :find_chalk => "Skate to the yellow chalk."
+    :scuff_here => "Hold Scuff along the yellow chalk."
+    :come_back => "One coat a pass. Turn back for another."
+    :enough => "That's enough coats here."
+    :your_call => "Shine this stretch. How much is up to you."
+    :keep_dull => "No scuffing on the blue chalk."
+    :crouch => "Slippery, isn't it? Crouch to gather speed."
+    :airborne => "You can't polish from up there!"
+    :brake => "Oof. Push the other way to brake."
+    :finished => "That's all the chalk. Blow the whistle!"
+    :overdone(extra) =>
+      "That's all the chalk, and {extra.with_noun("coat")} extra. Fingers crossed!"
+  }
 }
 
 pub fn tip_for(shift: Shift) -> Tip {
   // Each of these tips would tell her whether she has the number of coats that the chalk hides.
-  claim shift.job.shows_coats or result is not :scuff_here | :come_back | :enough | :finished
+  claim shift.job.shows_coats
+    or result is not :scuff_here | :come_back | :enough | :finished | :overdone(_)
+
+  // He speaks of all the chalk just when she's on her feet, and no panel is short of a coat.
+  spec coats = shift.surface.coats
+  claim (result is :finished | :overdone(_))
+    == (shift.job.shows_coats
+      and shift.skater.posture is :upright | :crouching | :scuffing
+      and every i in 0..coats.size { coats[i] >= shift.job.coats_wanted(i) })
+
+  // He never tells her to blow the whistle unless every panel is just as the chalk asks.
+  claim if result == :finished {
+    every i in 0..coats.size { coats[i] == shift.job.coats_wanted(i) }
+  }
+
+  claim if result is :overdone(extra) {
+    extra > 0
+      and extra == range_list(0, coats.size).sum(i => max(coats[i] - shift.job.coats_wanted(i), 0))
+  }
 
   (job, skater) = (shift.job, shift.skater)
   if skater.posture is :sprawled(_) { return :brake }
   if skater.posture is :airborne(_, _) { return :airborne }
-  if job.shows_coats and is_chalk_covered(shift) { return :finished }
+  if job.shows_coats and is_chalk_covered(shift) {
+    extra = extra_coats(shift)
+    return if extra == 0 { :finished } else { :overdone(extra) }
+  }
+
   if is_slipping(shift) { return :crouch }
 
   panel = panel_at(skater.place)
@@ -53,6 +95,13 @@ spec fn look_alike(marks: [Mark], others: [Mark]) -> Bool {
 
 fn is_chalk_covered(shift: Shift) -> Bool {
   shift.surface.coats.size.all_below(i => shift.surface.coats[i] >= shift.job.coats_wanted(i))
+}
+
+// Blue and unmarked panels want no coats, so all of theirs count.
+fn extra_coats(shift: Shift) -> Int {
+  var extra = 0
+  for panel, coats in shift.surface.coats { extra += max(coats - shift.job.coats_wanted(panel), 0) }
+  extra
 }
 
 // She's facing up a shiny slope, and barely getting anywhere.

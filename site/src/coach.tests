@@ -1,27 +1,70 @@
-import ./rules/helpers { careful_controls, chalked }
+import ./rules/helpers { careful_controls, chalked, chalked_and, exact_controls, mirrored }
 import ./rules/jobs { Job, JobName }
 import ./rules/skater { Controls }
 
-// The tips that are given while the chalk is followed, in the order that each first comes up.
-fn tips_heard(name: JobName) -> List<Tip> {
-  var shift = Shift(Job(name)), heard = List<Tip>()
-  wanted = chalked(shift.job)
+// The tips that are given while just these coats are put on, in the order that each first comes up.
+fn tips_heard(job: Job, wanted: [Int]) -> List<Tip> {
+  var shift = Shift(job), heard = List<Tip>()
   while shift.is_working {
-    _ = shift.tick(careful_controls(shift, wanted) else break)
+    _ = shift.tick(exact_controls(shift, wanted, 1) else break)
     if not heard.has(tip_for(shift)) { heard.push(tip_for(shift)) }
   }
 
+  expect shift.surface.coats.map(coats => Int(coats)) == wanted
   heard
 }
 
+fn said_of_all_the_chalk(job: Job, wanted: [Int]) -> List<Text> {
+  tips_heard(job, wanted)
+    .map(tip => tip.text())
+    .filter(text => text.contains("all the chalk") or text.contains("extra"))
+}
+
 test "the tips lead through the first job" {
-  expect tips_heard(:tiddler).filter(tip => tip != :crouch)
+  job = Job(:tiddler)
+  expect tips_heard(job, chalked(job)).filter(tip => tip != :crouch)
     == [:find_chalk, :keep_dull, :scuff_here, :come_back, :enough, :finished]
 }
 
 test "the tips don't give away numbers that the rain washed off" {
-  heard = tips_heard(each(:kraken, :leviathan))
-  expect heard.has(:your_call) and not heard.any(tip => tip is :enough | :come_back | :finished)
+  job = Job(each(:kraken, :leviathan))
+  heard = tips_heard(job, chalked_and(job, each([], [21, 22, 23])))
+  expect heard.has(:your_call)
+  expect not heard.any(tip => tip is :enough | :come_back | :finished | :overdone(_))
+}
+
+test "with just the chalk's coats, the foreman says to blow the whistle" {
+  job = Job(each(:tiddler, :camel, :red_herring, :sea_serpent))
+  expect said_of_all_the_chalk(job, chalked(job)) == ["That's all the chalk. Blow the whistle!"]
+}
+
+test "he counts the extra coats on unmarked, blue and yellow panels" {
+  (panels, extra) = each(([1], "1 coat"), ([6, 7], "2 coats"), ([1, 1, 5, 9], "4 coats"))
+  job = Job(:tiddler)
+  expect said_of_all_the_chalk(job, chalked_and(job, panels)).last()
+    == "That's all the chalk, and {extra} extra. Fingers crossed!"
+}
+
+test "his count goes up with each coat after the chalk's last, right to the finish" {
+  job = Job(:tiddler)
+  expect said_of_all_the_chalk(job, chalked_and(job, [16, 22])) == [
+    "That's all the chalk. Blow the whistle!",
+    "That's all the chalk, and 1 coat extra. Fingers crossed!",
+    "That's all the chalk, and 2 coats extra. Fingers crossed!",
+  ]
+}
+
+test "three coats on all the Camel's yellow are 20 extra" {
+  job = Job(:camel)
+  expect said_of_all_the_chalk(job, mirrored(job)).last()
+    == "That's all the chalk, and 20 coats extra. Fingers crossed!"
+}
+
+test "an extra coat on one panel doesn't make up for one that's missing from another" {
+  job = Job(:tiddler)
+  var wanted = chalked_and(job, [1])
+  wanted[8] = 1
+  expect wanted.sum() == 12 and said_of_all_the_chalk(job, wanted) == []
 }
 
 test "a player who only pushes is told to crouch once the slide is too shiny to climb" {

@@ -1,9 +1,9 @@
-import test_tabs { BrowserTab, css, wait }
+import test_tabs { css, wait }
 import ./page_helpers {
-  open_game, polish_the_hump, stars_on_tabs, start_game, start_job, whistle_and_skip,
+  open_game, polish_exactly, polish_the_hump, stars_on_tabs, start_game, start_job,
+  whistle_and_skip,
 }
-import ./rules/helpers { careful_controls, chalked }
-import ./rules/skater { Controls }
+import ./rules/helpers { chalked }
 
 with test_tabs
 
@@ -73,40 +73,6 @@ test "once every slide has been passed, the page opens on the last" {
   expect tab.texts(css("h2")) == ["The Leviathan"] and stars_on_tabs(tab) == [1, 1, 1, 1, 1, 1]
 }
 
-// An eighth of a second is a whole number of ticks, so the page and the rules stay in step.
-fn after_a_frame(take model: Shift, controls: Controls) -> Shift {
-  for _ in 0..15 { _ = model.tick(controls) }
-  model
-}
-
-fn keys_for(controls: Controls) -> List<Text> {
-  var keys: List<Text> = [if controls.push == some(:back) { "left" } else { "right" }]
-  if controls.is_crouching { keys.push("down") }
-  if controls.is_scuffing { keys.push("space") }
-  keys
-}
-
-// Follows the chalk by the keyboard, and keeps a shift of its own to know where she is.
-fn follow_the_chalk(tab: BrowserTab, name: JobName) {
-  var model = Shift(Job(name)), held = List<Text>()
-  wanted = chalked(model.job)
-  tab.set_frame_rate(8)
-  wait(1s)
-  while model.is_working {
-    var controls = careful_controls(model, wanted) else break
-    coats = after_a_frame(model, controls).surface.coats
-    if not coats.size.all_below(i => coats[i] <= wanted[i]) { controls.is_scuffing = false }
-    keys = keys_for(controls)
-    for key in held.filter(key => not keys.has(key)) { tab.key_up(key) }
-    for key in keys.filter(key => not held.has(key)) { tab.key_down(key) }
-    held = keys
-    model = after_a_frame(model, controls)
-    wait(125ms)
-  }
-
-  for key in held { tab.key_up(key) }
-}
-
 test "a later slide can be passed by the keyboard, and its stars are saved as its own" {
   set_time_limit(180s)
   (name, next_step, next_title) = each(
@@ -115,7 +81,7 @@ test "a later slide can be passed by the keyboard, and its stars are saved as it
   )
   tab = start_job(name)
   tab.resize(700, 450)
-  follow_the_chalk(tab, name)
+  polish_exactly(tab, name, chalked(Job(name)))
   whistle_and_skip(tab)
   expect tab.is_visible("Open for riders!") and tab.is_visible("3 of 18 on the pier")
   expect tab.is_visible("Next slide") == (name != :leviathan) and tab.is_visible("Play again")

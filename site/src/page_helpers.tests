@@ -1,5 +1,8 @@
 import test_tabs { BrowserTab, css, open_blank_tab, open_tab, wait }
-import ./rules/jobs { JobName }
+import ./rules/helpers { after_ticks, exact_controls }
+import ./rules/jobs { Job, JobName }
+import ./rules/shift { Shift }
+import ./rules/skater { Controls }
 
 // Every frame has to be painted, so the tests use a small window and few frames.
 pub fn open_game() -> BrowserTab {
@@ -71,4 +74,32 @@ pub fn polish_the_hump(tab: BrowserTab) {
   hold(tab, "right", 1900ms)
   hold(tab, "left", 3s)
   tab.key_up("space")
+}
+
+// An eighth of a second is a whole number of ticks, so the page and the rules stay in step.
+const ticks_per_frame = 15
+
+fn keys_for(controls: Controls) -> List<Text> {
+  var keys: List<Text> = [if controls.push == some(:back) { "left" } else { "right" }]
+  if controls.is_crouching { keys.push("down") }
+  if controls.is_scuffing { keys.push("space") }
+  keys
+}
+
+// Puts on just these coats by the keyboard, and keeps a shift of its own to know where she is.
+pub fn polish_exactly(tab: BrowserTab, name: JobName, wanted: [Int]) {
+  var model = Shift(Job(name)), held = List<Text>()
+  tab.set_frame_rate(8)
+  wait(1s)
+  while model.is_working {
+    controls = exact_controls(model, wanted, ticks_per_frame) else break
+    keys = keys_for(controls)
+    for key in held.filter(key => not keys.has(key)) { tab.key_up(key) }
+    for key in keys.filter(key => not held.has(key)) { tab.key_down(key) }
+    held = keys
+    model = after_ticks(model, controls, ticks_per_frame)
+    wait(125ms)
+  }
+
+  for key in held { tab.key_up(key) }
 }

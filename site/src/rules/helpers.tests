@@ -29,6 +29,20 @@ pub fn careful_controls(shift: Shift, wanted: [Int]) -> Controls? {
   Controls { push, is_scuffing: is_needed, is_crouching: is_struggling }
 }
 
+// As `careful_controls`, but for controls that are held for some ticks, and looking ahead so that
+// no panel gets a coat too many.
+pub fn exact_controls(shift: Shift, wanted: [Int], ticks: Int) -> Controls? {
+  controls = try careful_controls(shift, wanted)
+  coats = after_ticks(shift, controls, ticks).surface.coats
+  is_safe = coats.size.all_below(i => coats[i] <= wanted[i])
+  Controls { ..controls, is_scuffing: controls.is_scuffing and is_safe }
+}
+
+pub fn after_ticks(take shift: Shift, controls: Controls, ticks: Int) -> Shift {
+  for _ in 0..ticks { _ = shift.tick(controls) }
+  shift
+}
+
 pub fn chalked(job: Job) -> List<Int> {
   List.filled_by(job.slide.panel_count, panel => Int(job.coats_wanted(panel)))
 }

@@ -100,6 +100,12 @@ fn dull(from: Int, to: Int) -> Mark { Mark { from, to, coats: 0 } }
 
 // The coats that the chalk asks for on a panel.
 pub fn Job.coats_wanted(self, panel: Int) -> Coats {
+  claim if any mark in @marks { mark.from <= panel < mark.to } {
+    any mark in @marks { mark.from <= panel < mark.to and result == mark.coats }
+  } else {
+    result == 0
+  }
+
   @marks.first_where(mark => mark.from <= panel < mark.to)?.coats else 0
 }
 

@@ -1,0 +1,54 @@
+import test_tabs { BrowserTab, css, wait }
+import ../page_helpers {
+  open_on_phone, outcomes, pick, polish_exactly, start_game, whistle_and_skip,
+}
+import ../rules/helpers { chalked, chalked_and, mirrored }
+import ../rules/jobs { Job }
+
+with test_tabs
+
+fn tip_on(tab: BrowserTab) -> Text { tab.texts(css(".tip")).join("") }
+
+test "just the chalk's coats are good news" {
+  set_time_limit(120s)
+  tab = start_game()
+  polish_exactly(tab, :tiddler, chalked(Job(:tiddler)))
+  expect tip_on(tab) == "That's all the chalk. Blow the whistle!"
+  expect tab.count(css(".is-good-news")) == 1
+  whistle_and_skip(tab)
+  expect outcomes(tab) == ["Arrived at 15.8 km/h", "Arrived at 11.8 km/h"]
+}
+
+test "extra coats aren't good news, even on a slide that will pass" {
+  set_time_limit(120s)
+  tab = start_game()
+  polish_exactly(tab, :tiddler, chalked_and(Job(:tiddler), [6, 7]))
+  expect tip_on(tab) == "That's all the chalk, and 2 coats extra. Fingers crossed!"
+  expect tab.count(css(".is-good-news")) == 0
+  whistle_and_skip(tab)
+  expect outcomes(tab) == ["Arrived at 17.7 km/h", "Arrived at 14.4 km/h"]
+  expect tab.is_visible("Open for riders!")
+}
+
+test "on a small phone, either way up, his count of extra coats shows whole and covers no button" {
+  set_time_limit(180s)
+  tab = open_on_phone(320, 568)
+  pick(tab, :camel)
+  tab.tap("Start the shift")
+  polish_exactly(tab, :camel, mirrored(Job(:camel)))
+  for (width, height) in [(320, 568), (320, 400), (568, 320), (667, 320)] {
+    tab.resize(width, height)
+    wait(250ms)
+    expect tip_on(tab) == "That's all the chalk, and 20 coats extra. Fingers crossed!"
+    tip = tab.bounding_box(css(".tip"))
+    expect 0.0 <= tip.x and tip.x + tip.width <= F64(width)
+    expect 0.0 <= tip.y and tip.y + tip.height <= F64(height)
+    expect not tab.overflows_horizontally(css(".tip"))
+    buttons = tab.bounding_boxes(css("button"))
+    expect buttons.size == 6 and not buttons.any(button => button.overlaps(tip))
+  }
+
+  whistle_and_skip(tab)
+  expect outcomes(tab) == ["Too fast, at 22.4 km/h", "Arrived at 20.1 km/h", "Arrived at 16.9 km/h"]
+  expect tab.is_visible("Too slick")
+}
