@@ -1,14 +1,23 @@
 import test_tabs { BrowserTab }
 import ../page_helpers { open_game, pick }
 import ../rules/jobs { JobName }
+import ./digits { read_number }
 import ./pixels { overview_of }
 
 with test_tabs
 
-// `draw` is proved to write the limit. This sees that the writing shows, whatever the font.
-test "every slide has a speed sign at its finish, with a number on it" {
+// `draw` is proved to write the limit. This reads what shows.
+test "every slide has a speed sign at its finish, which reads as its limit" {
   set_time_limit(120s)
-  (tab, name) = (open_game(), each(JobName.all))
+  (name, limit) = each(
+    (JobName.tiddler, "18"),
+    (JobName.camel, "21"),
+    (JobName.red_herring, "23"),
+    (JobName.sea_serpent, "23"),
+    (JobName.kraken, "24"),
+    (JobName.leviathan, "26"),
+  )
+  tab = open_game()
   pick(tab, name)
   overview = overview_of(tab, name)
   sign = meters(overview.slide.length()) + 0.2
@@ -19,4 +28,6 @@ test "every slide has a speed sign at its finish, with a number on it" {
     strokes = List.filled_by(14, i => overview.color(sign + side * 0.035 * F64(i + 1), 3.74))
     expect strokes.has(ink)
   }
+
+  expect read_number(overview, sign - 0.72, sign + 0.72, 4.14, 3.34) == limit
 }
