@@ -1,6 +1,6 @@
 import test_tabs { css, wait }
 import ./page_helpers {
-  open_game, polish_exactly, polish_the_hump, stars_on_tabs, start_game, start_job,
+  gauge, open_game, polish_exactly, polish_the_hump, stars_on_tabs, start_game, start_job,
   whistle_and_skip,
 }
 import ./rules/helpers { chalked }
@@ -63,6 +63,29 @@ test "with the browser's storage full, a pass is still shown, with a notice that
   expect tab.is_visible("Your changes couldn't be saved on this device.")
   tab.reload()
   expect stars_on_tabs(tab) == [0, 0, 0, 0, 2, 0]
+}
+
+test "a shift doesn't outlast a reload" {
+  tab = start_game()
+  tab.press("space")
+  wait(200ms)
+  expect gauge(tab, "underfoot") == "Buffed"
+  wait(2300ms)
+  expect gauge(tab, "clock") == "0:58"
+  tab.reload()
+  tab.click("Start the shift")
+  expect gauge(tab, "underfoot") == "Dull" and gauge(tab, "clock") == "1:00"
+}
+
+test "one damaged entry hides all the saved stars, and the next pass starts a new record" {
+  tab = open_game()
+  tab.store(:local, "progress", `{"best":[["camel",3],["kraken",9]]}`)
+  tab.reload()
+  expect stars_on_tabs(tab) == [0, 0, 0, 0, 0, 0]
+  tab.click("Start the shift")
+  polish_the_hump(tab)
+  tab.click("Whistle")
+  expect tab.stored(:local, "progress") == `{"best":[["tiddler",3]]}`
 }
 
 test "once every slide has been passed, the page opens on the last" {
