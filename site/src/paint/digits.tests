@@ -4,6 +4,7 @@ import ./pixels { Overview }
 // Each digit is stretched to fill its box. Some fonts curl the ends of 3, 6 and 9, so those come
 // twice.
 const labels = [0, 1, 2, 3, 4, 5, 6, 7, 8, 9, 3, 6, 9]
+
 const shapes = [
   ".###. ###.. ####. ####. ...#. ##### .#### ##### .###. .###. .###. .###. .###.",
   "##.## ####. ...## ...## ..##. ##... ##... ...## ##.## ##.## ##.## ##.## ##.##",
