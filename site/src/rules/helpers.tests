@@ -1,4 +1,4 @@
-import ./jobs { Job }
+import ./jobs { Job, JobName }
 import ./shift { Shift }
 import ./skater { Controls, Direction }
 import ./slide { Slide }
@@ -57,6 +57,36 @@ pub fn chalked_and(job: Job, panels: [Int]) -> List<Int> {
 // Three coats on all the yellow, and none elsewhere.
 pub fn mirrored(job: Job) -> List<Int> {
   chalked(job).map(coats => if coats > 0 { 3 } else { 0 })
+}
+
+// The first and last panels of a stretch, counted from 1 as the owner does, and the coats on each.
+pub type Patch = (Int, Int, Int)
+
+// The coats for each panel of a slide that's bare but for these patches.
+pub fn patched(name: JobName, patches: [Patch]) -> List<Int> {
+  List.filled_by(Job(name).slide.panel_count, panel => {
+    patches.sum(((first, last, coats)) => if first <= panel + 1 <= last { coats } else { 0 })
+  })
+}
+
+// The owner's way to pass each slide with exactly par.
+pub table at_par(name: JobName) -> List<Patch> {
+  :tiddler => [(7, 8, 2)]
+  :camel => [(6, 10, 1), (19, 23, 1)]
+  :red_herring => [(21, 25, 2)]
+  :sea_serpent => [(7, 10, 1), (19, 21, 1), (32, 36, 2)]
+  :kraken => [(7, 10, 2), (34, 36, 2)]
+  :leviathan => [(6, 9, 1), (20, 25, 1), (50, 55, 3)]
+}
+
+// Puts on these patches by the controls, at night, and blows the whistle.
+pub fn night_with(name: JobName, patches: [Patch]) -> Shift {
+  var shift = Shift.at_night(Job(name))
+  work(edit shift, patched(name, patches))
+  expect shift.is_working
+  expect shift.surface.coats.map(coats => Int(coats)) == patched(name, patches)
+  shift.blow_whistle()
+  shift
 }
 
 pub fn work(edit shift: Shift, wanted: [Int]) {

@@ -3,13 +3,14 @@ import ./ride { Ride, SpeedLimit, Trousers }
 import ./slide { Slide, Slope }
 import ./surface { Coats, Surface }
 
-pub table JobName | title: Str        | seconds: Int | speed_limit: SpeedLimit {
-  tiddler         | "The Tiddler"     | 60           | 18
-  camel           | "The Camel"       | 45           | 21
-  red_herring     | "The Red Herring" | 50           | 23
-  sea_serpent     | "The Sea Serpent" | 65           | 23
-  kraken          | "The Kraken"      | 65           | 24
-  leviathan       | "The Leviathan"   | 80           | 26
+// `tin` and `par` are for the night shift, and count coats.
+pub table JobName | title: Str        | seconds: Int | speed_limit: SpeedLimit | tin: Int | par: Int {
+  tiddler         | "The Tiddler"     | 60           | 18                      | 8        | 4
+  camel           | "The Camel"       | 45           | 21                      | 14       | 10
+  red_herring     | "The Red Herring" | 50           | 23                      | 15       | 10
+  sea_serpent     | "The Sea Serpent" | 65           | 23                      | 24       | 17
+  kraken          | "The Kraken"      | 65           | 24                      | 20       | 14
+  leviathan       | "The Leviathan"   | 80           | 26                      | 34       | 28
 }
 
 // The foreman's chalk, over the panels from `from` up to `to`. No coats means "keep this dull".

@@ -27,6 +27,12 @@ test "each slide keeps its limit and its time, and each cloth its cling" {
   expect Trousers.all.map(trousers => trousers.cling) == [118, 111, 100, 92, 85]
 }
 
+// Saved records are read against these numbers.
+test "each slide keeps its tin and its par" {
+  expect JobName.all.map(name => name.tin) == [8, 14, 15, 24, 20, 34]
+  expect JobName.all.map(name => name.par) == [4, 10, 10, 17, 14, 28]
+}
+
 table speeds_on_the_chalk(name: JobName) -> List<Int> {
   :tiddler     => [158, 118]
   :camel       => [195, 164, 114]

@@ -13,10 +13,10 @@ pub const overtime_seconds = 30
 pub type Stars = Int where 0 <= it <= 3
 
 // How a whistle turned out.
-pub type Verdict = approved | needs_shine | too_slick | out_of_whistles
+pub type Verdict = approved | needs_shine | too_slick | out_of_whistles | out_of_polish
 
 // `rides` are from the latest whistle. `just_polished` is the panel that she's on, once she's given
-// it a coat on this pass.
+// it a coat on this pass. `tin` has the coats that are left at night, and is none by day.
 pub type Shift {
   pub readonly job: Job,
   pub readonly surface: Surface,
@@ -26,6 +26,7 @@ pub type Shift {
   pub readonly whistles_blown: Int = 0,
   pub readonly rides: List<Ride> = [],
   pub readonly just_polished: Int? = none,
+  pub readonly tin: Int? = none,
 }
   claim @surface.coats.size == @job.slide.panel_count and 0 <= @skater.place < @job.slide.length()
   claim if @is_working {
@@ -35,6 +36,12 @@ pub type Shift {
   }
   // After a whistle, every dummy has ridden the very surface that the apprentice left.
   claim if not @is_working { are_fair(@rides, @job, @surface) }
+  // At night, the coats on the slide and those that are left make one full tin.
+  claim if @tin is some(left) { left >= 0 and coats_on(@surface) + left == @job.name.tin }
+  // A night has no chalk, so there's none for the page to draw or the foreman to go by.
+  claim if @tin is not none { @job.marks.is_empty() }
+
+spec fn coats_on(surface: Surface) -> Int { surface.coats.sum(coats => Int(coats)) }
 
 spec fn are_fair(rides: [Ride], job: Job, surface: Surface) -> Bool {
   rides.size == job.dummies.size and every i, ride in rides {
@@ -55,12 +62,26 @@ spec fn is_at_the_top(shift: Shift) -> Bool {
 pub fn Shift.new(take job: Job) -> Shift {
   claim every coats in result.surface.coats { coats == 0 }
   claim identical(result.job, job) and is_at_the_top(result)
-  claim result.is_working and result.whistles_blown == 0
+  claim result.is_working and result.whistles_blown == 0 and result.tin is none
   claim result.ticks_left == job.name.seconds * ticks_per_second
 
   surface = Surface.dull(job.slide.panel_count)
   Shift { surface, ticks_left: job.name.seconds * ticks_per_second, job }
 }
+
+// The same job, with no chalk and one tin of polish.
+pub fn Shift.at_night(take job: Job) -> Shift {
+  claim every coats in result.surface.coats { coats == 0 }
+  claim identical(result.job, Job { ..job, marks: [] }) and is_at_the_top(result)
+  claim result.is_working and result.whistles_blown == 0 and result.tin == some(job.name.tin)
+  claim result.ticks_left == job.name.seconds * ticks_per_second
+
+  Shift { ..Shift(Job { ..job, marks: [] }), tin: job.name.tin }
+}
+
+pub fn Shift.is_night(self) -> Bool { @tin is not none }
+
+pub fn Shift.is_tin_empty(self) -> Bool { @tin == some(0) }
 
 // Lets one tick pass, and returns the panel that got a coat, if any did.
 pub fn Shift.tick(edit self, controls: Controls) -> Int? {
@@ -77,10 +98,18 @@ pub fn Shift.tick(edit self, controls: Controls) -> Int? {
       and controls.is_scuffing
   }
 
-  // Scuffing always works, unless the panel is a mirror or has had its coat for this pass.
+  // Scuffing always works, unless the panel is a mirror or has had its coat for this pass, or the
+  // tin is empty.
   claim if old @is_working and @skater.posture == :scuffing and result is none {
     @surface.coats[@skater.place / panel_length] == 3
       or (old @just_polished) == some(@skater.place / panel_length)
+      or (old @tin) == some(0)
+  }
+
+  // Each coat takes one from the tin, and nothing else does. A day never has a tin.
+  claim match old @tin {
+    some(left) => @tin == some(if result is none { left } else { left - 1 })
+    none => @tin is none
   }
 
   // A panel only counts as done for this pass if she gave it a coat, and hasn't left it since.
@@ -130,12 +159,16 @@ fn Shift.scuff(edit self) -> Int? {
   panel = panel_at(@skater.place)
   if @just_polished == some(panel) { return none }
   @just_polished = none
-  if @skater.posture == :scuffing and @surface.polish(panel) { @just_polished = panel }
+  if @skater.posture == :scuffing and not @is_tin_empty() and @surface.polish(panel) {
+    @just_polished = panel
+    @tin = @tin.map(left => left - 1)
+  }
+
   @just_polished
 }
 
 pub fn Shift.blow_whistle(edit self) {
-  claim not @is_working and @surface == old @surface
+  claim not @is_working and @surface == old @surface and @tin == old @tin
   claim @whistles_blown == old @whistles_blown + (if old @is_working { 1 } else { 0 })
   claim @ticks_left == old @ticks_left and identical(@job, old @job)
 
@@ -152,13 +185,16 @@ pub fn Shift.verdict(self) -> Verdict? {
   claim (result is none) == @is_working
   claim (result == some(:approved)) == (not @is_working and all_passed)
   claim (result == some(:too_slick)) == (not @is_working and is_ruined)
-  claim (result == some(:needs_shine))
-    == (not @is_working and not all_passed and not is_ruined and @whistles_blown < 3)
+  spec could_try_again =
+    not @is_working and not all_passed and not is_ruined and @whistles_blown < 3
+  claim (result == some(:needs_shine)) == (could_try_again and @tin != some(0))
+  claim (result == some(:out_of_polish)) == (could_try_again and @tin == some(0))
 
   if @is_working { return none }
   if @rides.all(ride => ride.ending == :passed) { return :approved }
   if @rides.any(ride => ride.ending is :flew_off | :too_fast) { return :too_slick }
-  if @whistles_blown < whistles_allowed { :needs_shine } else { :out_of_whistles }
+  if @whistles_blown >= whistles_allowed { return :out_of_whistles }
+  if @is_tin_empty() { :out_of_polish } else { :needs_shine }
 }
 
 // Nobody is told that a slide is too slick if more polish could still have got it approved.
@@ -185,7 +221,7 @@ pub proof fn too_slick_is_beyond_saving(ruined: Shift, later: Shift) {
 
 // Goes back to work on the same surface, with some overtime, if more polish could still help.
 pub fn Shift.touch_up(edit self) {
-  claim @surface == old @surface
+  claim @surface == old @surface and @tin == old @tin
   claim @whistles_blown == old @whistles_blown and identical(@job, old @job)
   claim if old @verdict() == some(:needs_shine) {
     @is_working
@@ -202,12 +238,24 @@ pub fn Shift.touch_up(edit self) {
   @is_working = true
 }
 
-// Three for passing on the first whistle, two on the second and one on the third.
+// Three for passing on the first whistle, two on the second and one on the third. A night earns
+// none.
 pub fn Shift.stars(self) -> Stars {
-  claim (result > 0) == (not @is_working and every ride in @rides { ride.ending == :passed })
+  claim (result > 0)
+    == (@tin is none and not @is_working and every ride in @rides { ride.ending == :passed })
   claim if result > 0 { result == [3, 2, 1][@whistles_blown - 1] }
 
+  if @is_night() { return 0 }
   if @verdict() == some(:approved) { whistles_allowed + 1 - @whistles_blown } else { 0 }
+}
+
+// The coats with which the slide passed, if it did and this is a night.
+pub fn Shift.night_score(self) -> Int? {
+  claim (result is not none)
+    == (@tin is not none and not @is_working and every ride in @rides { ride.ending == :passed })
+  claim if result is some(coats) { coats == coats_on(@surface) and coats <= @job.name.tin }
+
+  if @is_night() and @verdict() == some(:approved) { @surface.total_coats() } else { none }
 }
 
 pub fn Shift.seconds_left(self) -> Int { @ticks_left.ceil_div(ticks_per_second) }

@@ -1,4 +1,4 @@
-import ./helpers { chalked, work }
+import ./helpers { after_ticks, at_par, chalked, night_with, patched, work }
 import ./jobs { JobName }
 
 const scuffing = Controls { is_scuffing: true }
@@ -116,4 +116,92 @@ test "a coat on the very last tick is there for the dummies" {
   hold(edit shift, Controls {}, 60 * ticks_per_second - 1)
   expect shift.tick(scuffing) == some(0) and not shift.is_working
   expect shift.rides[0].heads[1] > untouched[0].heads[1]
+}
+
+fn last_speeds(shift: Shift) -> List<Int> { shift.rides.map(ride => ride.last_speed()) }
+
+test "scuffing all the way down at night coats the first eight panels, and empties the tin" {
+  var shift = Shift.at_night(Job(:tiddler)), readings: List<Int?> = [8]
+  while shift.skater.place < 32_000 {
+    _ = shift.tick(Controls { push: :onward, is_scuffing: true })
+    if readings.last() != some(shift.tin) { readings.push(shift.tin) }
+  }
+
+  expect readings == [8, 7, 6, 5, 4, 3, 2, 1, 0]
+  expect shift.surface.coats == List.filled(8, 1) + List.filled(14, 0)
+  expect shift.night_score() is none
+  shift.blow_whistle()
+  expect last_speeds(shift) == [153, 105] and shift.night_score() == 8 and shift.stars() == 0
+}
+
+test "scuffing a mirror, or a panel that has had its coat for this pass, takes nothing from the tin" {
+  var shift = Shift.at_night(Job(:tiddler))
+  for left in [7, 6, 5, 5] {
+    hold(edit shift, scuffing, 30)
+    expect shift.tin == left
+    while shift.skater.place < 1600 { _ = shift.tick(Controls { push: :onward }) }
+    while shift.skater.place > 600 { _ = shift.tick(Controls { push: :back }) }
+  }
+}
+
+test "with the tin empty, scuffing still moves her as a scuff does" {
+  var shift = Shift.at_night(Job(:tiddler))
+  work(edit shift, patched(:tiddler, [(1, 8, 1)]))
+  (controls, surface) = (Controls { push: :onward, is_scuffing: true }, shift.surface)
+  var skater = copy shift.skater
+  for _ in 0..240 { skater.advance(shift.job.slide, surface, controls) }
+  later = after_ticks(shift, controls, 240)
+  expect later.skater == skater and skater.posture == :scuffing and later.surface == surface
+}
+
+test "a touch-up doesn't refill the tin, and a pass on the second whistle counts every coat" {
+  var shift = night_with(:tiddler, [(7, 7, 1)])
+  expect shift.verdict() == some(:needs_shine) and shift.night_score() is none
+  expect last_speeds(shift) == [111, 0]
+  shift.touch_up()
+  expect shift.tin == 7
+  work(edit shift, patched(:tiddler, [(6, 8, 1)]))
+  shift.blow_whistle()
+  expect last_speeds(shift) == [137, 76] and shift.night_score() == 3 and shift.stars() == 0
+}
+
+test "stuck dummies and an empty tin are out of polish, unless it was the last whistle" {
+  (failures, verdict) =
+    each((0, Verdict.out_of_polish), (1, Verdict.out_of_polish), (2, Verdict.out_of_whistles))
+  var shift = Shift.at_night(Job(:tiddler))
+  for _ in 0..failures {
+    shift.blow_whistle()
+    shift.touch_up()
+  }
+
+  work(edit shift, patched(:tiddler, [(19, 22, 2)]))
+  shift.blow_whistle()
+  shift.touch_up()
+  expect shift.rides.map(ride => ride.ending) == [:stuck, :stuck]
+  expect shift.verdict() == some(verdict) and shift.night_score() is none
+}
+
+test "one coat left in the tin is enough for a touch-up" {
+  var shift = night_with(:tiddler, [(19, 21, 2), (22, 22, 1)])
+  shift.touch_up()
+  expect shift.is_working and shift.tin == 1
+}
+
+test "a slide that's too slick is called that, even with the tin empty" {
+  shift = night_with(:tiddler, [(6, 9, 2)])
+  expect shift.tin == 0 and shift.verdict() == some(:too_slick)
+  expect last_speeds(shift)[0] == 187 and shift.night_score() is none
+}
+
+test "every slide can be passed at night with exactly par, by the controls and in its time" {
+  name = each(JobName.all)
+  expect night_with(name, at_par(name)).night_score() == name.par
+}
+
+test "a day has no tin, so all 19 of the Camel's coats go on, for stars and no score" {
+  var shift = Shift(Job(:camel))
+  work(edit shift, chalked(Job(:camel)))
+  shift.blow_whistle()
+  expect shift.surface.total_coats() == 19 and shift.tin is none
+  expect shift.stars() == 3 and shift.night_score() is none
 }

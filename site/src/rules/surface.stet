@@ -32,6 +32,8 @@ pub fn panel_at(place: Int) -> Int {
 
 pub fn Surface.friction_at(self, place: Int) -> Int { friction_of(@coats[panel_at(place)]) }
 
+pub fn Surface.total_coats(self) -> Int { @coats.sum(coats => Int(coats)) }
+
 // Adds a coat to one panel. Returns false if it's as shiny as it can be.
 pub fn Surface.polish(edit self, panel: Int) -> Bool {
   claim result == (old @coats[panel] < most_coats)
