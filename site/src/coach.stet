@@ -16,9 +16,12 @@ pub type Tip =
   | brake
   | finished
   | overdone(extra_coats: Int)
+  | try_a_dip
+  | tin_empty
 
 pub fn Tip.text(self) -> Text {
   claim (result == "That's all the chalk. Blow the whistle!") == (self == :finished)
+  claim (result == "The tin's empty. Blow the whistle!") == (self == :tin_empty)
 
   match self {
     :push_off => "The clock waits until you move."
@@ -34,6 +37,8 @@ pub fn Tip.text(self) -> Text {
     :finished => "That's all the chalk. Blow the whistle!"
     :overdone(extra) =>
       "That's all the chalk, and {extra.with_noun("coat")} extra. Fingers crossed!"
+    :try_a_dip => "A coat does most in a dip."
+    :tin_empty => "The tin's empty. Blow the whistle!"
   }
 }
 
@@ -42,11 +47,23 @@ pub fn tip_for(shift: Shift) -> Tip {
   claim shift.job.shows_coats
     or result is not :scuff_here | :come_back | :enough | :finished | :overdone(_)
 
-  // He speaks of all the chalk just when she's on her feet, and no panel is short of a coat.
+  // At night he only speaks of skating, dips and the tin, and by day never of the last two.
+  claim if shift.tin is none {
+    result is not :try_a_dip | :tin_empty
+  } else {
+    result is :crouch | :airborne | :brake | :try_a_dip | :tin_empty
+  }
+
+  spec is_on_her_feet = shift.skater.posture is :upright | :crouching | :scuffing
+  claim (result == :tin_empty) == (is_on_her_feet and shift.tin == some(0))
+
+  // By day, he speaks of all the chalk just when she's on her feet, and no panel is short of a
+  // coat.
   spec coats = shift.surface.coats
   claim (result is :finished | :overdone(_))
-    == (shift.job.shows_coats
-      and shift.skater.posture is :upright | :crouching | :scuffing
+    == (shift.tin is none
+      and shift.job.shows_coats
+      and is_on_her_feet
       and every i in 0..coats.size { coats[i] >= shift.job.coats_wanted(i) })
 
   // He never tells her to blow the whistle unless every panel is just as the chalk asks.
@@ -62,12 +79,14 @@ pub fn tip_for(shift: Shift) -> Tip {
   (job, skater) = (shift.job, shift.skater)
   if skater.posture is :sprawled(_) { return :brake }
   if skater.posture is :airborne(_, _) { return :airborne }
-  if job.shows_coats and is_chalk_covered(shift) {
+  if shift.is_tin_empty() { return :tin_empty }
+  if not shift.is_night() and job.shows_coats and is_chalk_covered(shift) {
     extra = extra_coats(shift)
     return if extra == 0 { :finished } else { :overdone(extra) }
   }
 
   if is_slipping(shift) { return :crouch }
+  if shift.is_night() { return :try_a_dip }
 
   panel = panel_at(skater.place)
   mark = job.marks.first_where(mark => mark.from <= panel < mark.to) else return :find_chalk
@@ -82,6 +101,7 @@ pub proof fn tips_keep_the_coats_hidden(one: Shift, other: Shift) {
   require not one.job.shows_coats and not other.job.shows_coats
   require identical(one.job.slide, other.job.slide) and identical(one.skater, other.skater)
   require one.surface == other.surface and look_alike(one.job.marks, other.job.marks)
+  require one.tin == other.tin
   claim tip_for(one) == tip_for(other)
 }
 

@@ -1,10 +1,12 @@
-import ./rules/helpers { careful_controls, chalked, chalked_and, exact_controls, mirrored }
+import ./rules/helpers {
+  at_par, careful_controls, chalked, chalked_and, exact_controls, mirrored, patched, work,
+}
 import ./rules/jobs { Job, JobName }
-import ./rules/skater { Controls }
+import ./rules/skater { Controls, Direction }
 
 // The tips that are given while just these coats are put on, in the order that each first comes up.
-fn tips_heard(job: Job, wanted: [Int]) -> List<Tip> {
-  var shift = Shift(job), heard = List<Tip>()
+fn tips_heard(take shift: Shift, wanted: [Int]) -> List<Tip> {
+  var heard = List<Tip>()
   while shift.is_working {
     _ = shift.tick(exact_controls(shift, wanted, 1) else break)
     if not heard.has(tip_for(shift)) { heard.push(tip_for(shift)) }
@@ -15,20 +17,20 @@ fn tips_heard(job: Job, wanted: [Int]) -> List<Tip> {
 }
 
 fn said_of_all_the_chalk(job: Job, wanted: [Int]) -> List<Text> {
-  tips_heard(job, wanted)
+  tips_heard(Shift(job), wanted)
     .map(tip => tip.text())
     .filter(text => text.contains("all the chalk") or text.contains("extra"))
 }
 
 test "the tips lead through the first job" {
   job = Job(:tiddler)
-  expect tips_heard(job, chalked(job)).filter(tip => tip != :crouch)
+  expect tips_heard(Shift(job), chalked(job)).filter(tip => tip != :crouch)
     == [:find_chalk, :keep_dull, :scuff_here, :come_back, :enough, :finished]
 }
 
 test "the tips don't give away numbers that the rain washed off" {
   job = Job(each(:kraken, :leviathan))
-  heard = tips_heard(job, chalked_and(job, each([], [21, 22, 23])))
+  heard = tips_heard(Shift(job), chalked_and(job, each([], [21, 22, 23])))
   expect heard.has(:your_call)
   expect not heard.any(tip => tip is :enough | :come_back | :finished | :overdone(_))
 }
@@ -76,4 +78,42 @@ test "a player who only pushes is told to crouch once the slide is too shiny to 
   }
 
   expect tip_for(shift) == :crouch
+}
+
+test "at night, he says where a coat does most in place of every tip about the chalk" {
+  name = each(JobName.all)
+  heard = tips_heard(Shift.at_night(Job(name)), patched(name, at_par(name)))
+  expect heard.filter(tip => tip is not :crouch | :airborne | :brake).map(tip => tip.text())
+    == ["A coat does most in a dip."]
+}
+
+test "at night he still says to crouch, until the tin is empty" {
+  var shift = Shift.at_night(Job(:leviathan)), heard = List<Tip>()
+  wanted = patched(:leviathan, [(4, 14, 3), (15, 15, 1)])
+  while shift.is_working and tip_for(shift) != :tin_empty {
+    controls = careful_controls(shift, wanted) else break
+    _ = shift.tick(Controls {
+      ..controls,
+      is_crouching: controls.is_crouching and heard.has(:crouch),
+    })
+
+    if not heard.has(tip_for(shift)) { heard.push(tip_for(shift)) }
+  }
+
+  expect heard.filter(tip => tip is not :airborne | :brake) == [:try_a_dip, :crouch, :tin_empty]
+}
+
+test "with the tin empty, he says so whenever she's on her feet, and keeps his tips for a fall" {
+  var shift = Shift.at_night(Job(:red_herring)), heard = List<Tip>()
+  work(edit shift, patched(:red_herring, [(7, 11, 3)]))
+
+  // She goes back up, for a run at the polished dip that takes her off the hump.
+  for push in [Direction.back, Direction.onward] {
+    for _ in 0..1200 {
+      _ = shift.tick(Controls { push, is_crouching: true })
+      if not heard.has(tip_for(shift)) { heard.push(tip_for(shift)) }
+    }
+  }
+
+  expect heard.size == 3 and [Tip.tin_empty, Tip.airborne, Tip.brake].all(tip => heard.has(tip))
 }
