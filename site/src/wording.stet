@@ -30,7 +30,7 @@ pub table headline(verdict: Verdict) -> Str {
   :needs_shine     => "Not shiny enough"
   :too_slick       => "Too slick"
   :out_of_whistles => "That was the last whistle"
-  :out_of_polish => "Out of polish"
+  :out_of_polish   => "Out of polish"
 }
 
 pub table explanation(verdict: Verdict) -> Str {
@@ -38,5 +38,5 @@ pub table explanation(verdict: Verdict) -> Str {
   :needs_shine     => "Add polish on the way up to where they stuck, and try them again."
   :too_slick       => "Polish doesn't come off. Start over with less, and keep the dips dull."
   :out_of_whistles => "Someone's still stuck. Start over with a bare slide."
-  :out_of_polish => "Someone's still stuck, and the tin's empty. Start over with a full one."
+  :out_of_polish   => "Someone's still stuck, and the tin's empty. Start over with a full one."
 }

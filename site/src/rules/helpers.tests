@@ -71,12 +71,12 @@ pub fn patched(name: JobName, patches: [Patch]) -> List<Int> {
 
 // The owner's way to pass each slide with exactly par.
 pub table at_par(name: JobName) -> List<Patch> {
-  :tiddler => [(7, 8, 2)]
-  :camel => [(6, 10, 1), (19, 23, 1)]
+  :tiddler     => [(7, 8, 2)]
+  :camel       => [(6, 10, 1), (19, 23, 1)]
   :red_herring => [(21, 25, 2)]
   :sea_serpent => [(7, 10, 1), (19, 21, 1), (32, 36, 2)]
-  :kraken => [(7, 10, 2), (34, 36, 2)]
-  :leviathan => [(6, 9, 1), (20, 25, 1), (50, 55, 3)]
+  :kraken      => [(7, 10, 2), (34, 36, 2)]
+  :leviathan   => [(6, 9, 1), (20, 25, 1), (50, 55, 3)]
 }
 
 // Puts on these patches by the controls, at night, and blows the whistle.
