@@ -45,15 +45,27 @@ pub live verdict = if @phase == :judged { @shift.verdict() } else { none }
 tested claim @shift.is_working == (@phase is :briefing | :ready | :working)
 tested claim if not @shift.is_working { @latest_rides == @shift.rides }
 
+// The orders are always the day's.
 pub fn choose(name: JobName) {
-  @shift = Shift(Job(name))
-  send_dummies()
-  @shows_help = false
+  set_up(Shift(Job(name)))
   @phase = :briefing
 }
 
+fn set_up(take fresh: Shift) {
+  @shift = fresh
+  send_dummies()
+  @shows_help = false
+}
+
+// Starts this slide afresh. A day stays a day, and a night a night.
 pub fn start() {
-  choose(@shift.job.name)
+  if @shift.is_night() { start_night() } else { begin(Shift(Job(@shift.job.name))) }
+}
+
+pub fn start_night() { begin(Shift.at_night(Job(@shift.job.name))) }
+
+fn begin(take fresh: Shift) {
+  set_up(fresh)
 
   // Some browsers only allow sound if the first one comes straight from a click.
   sound.play(:tick)
@@ -176,7 +188,9 @@ task celebrate {
   run while @verdict == some(:approved)
 
   sound.play(:fanfare)
-  for _ in 0..4 * @shift.stars() {
+
+  // A night has no stars, and gets as many fireworks as one would.
+  for _ in 0..4 * max(@shift.stars(), 1) {
     sparks.firework(meters(@shift.job.slide.length()), @shift.job.slide.height(0.0))
     await sleep(400ms)
   }

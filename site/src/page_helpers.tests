@@ -1,5 +1,5 @@
 import test_tabs { BrowserTab, css, open_blank_tab, open_tab, wait }
-import ./rules/helpers { after_ticks, exact_controls }
+import ./rules/helpers { Patch, after_ticks, exact_controls, patched }
 import ./rules/jobs { Job, JobName }
 import ./rules/shift { Shift }
 import ./rules/skater { Controls }
@@ -38,6 +38,26 @@ pub fn start_job(name: JobName) -> BrowserTab {
   tab.click("Start the shift")
   tab
 }
+
+// A save from before there were nights, with three stars on the Tiddler and one on the Camel.
+pub const early_save = `{"best":[["tiddler",3],["camel",1]]}`
+
+pub const starred_save = `{"best":[["tiddler",1],["camel",1],["red_herring",1],["sea_serpent",1],["kraken",1],["leviathan",1]]}`
+
+pub fn load_save(tab: BrowserTab, save: Str) {
+  tab.store(:local, "progress", save)
+  tab.reload()
+}
+
+pub fn start_night(name: JobName, save: Str = starred_save) -> BrowserTab {
+  tab = open_game()
+  load_save(tab, save)
+  pick(tab, name)
+  tab.click("Night shift")
+  tab
+}
+
+pub fn tip_on(tab: BrowserTab) -> Text { tab.texts(css(".tip")).join("") }
 
 pub fn gauge(tab: BrowserTab, name: Str) -> Text { tab.texts(css(".{name} dd")).join("") }
 
@@ -88,7 +108,16 @@ fn keys_for(controls: Controls) -> List<Text> {
 
 // Puts on just these coats by the keyboard, and keeps a shift of its own to know where she is.
 pub fn polish_exactly(tab: BrowserTab, name: JobName, wanted: [Int]) {
-  var model = Shift(Job(name)), held = List<Text>()
+  polish_from(tab, Shift(Job(name)), wanted)
+}
+
+pub fn polish_patches(tab: BrowserTab, name: JobName, patches: [Patch]) {
+  polish_exactly(tab, name, patched(name, patches))
+}
+
+// `model` is the shift that the page is at.
+pub fn polish_from(tab: BrowserTab, take model: Shift, wanted: [Int]) {
+  var held = List<Text>()
   tab.set_frame_rate(8)
   wait(1s)
   while model.is_working {

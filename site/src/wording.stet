@@ -33,10 +33,11 @@ pub table headline(verdict: Verdict) -> Str {
   :out_of_polish   => "Out of polish"
 }
 
-pub table explanation(verdict: Verdict) -> Str {
-  :approved        => "Every dummy got down safely, and under the limit."
-  :needs_shine     => "Add polish on the way up to where they stuck, and try them again."
-  :too_slick       => "Polish doesn't come off. Start over with less, and keep the dips dull."
-  :out_of_whistles => "Someone's still stuck. Start over with a bare slide."
-  :out_of_polish   => "Someone's still stuck, and the tin's empty. Start over with a full one."
+pub table explanation(verdict: Verdict, is_night: Bool) -> Str {
+  :approved        | _     => "Every dummy got down safely, and under the limit."
+  :needs_shine     | _     => "Add polish on the way up to where they stuck, and try them again."
+  :too_slick       | false => "Polish doesn't come off. Start over with less, and keep the dips dull."
+  :too_slick       | true  => "Polish doesn't come off. Start over with less."
+  :out_of_whistles | _     => "Someone's still stuck. Start over with a bare slide."
+  :out_of_polish   | _     => "Someone's still stuck, and the tin's empty. Start over with a full one."
 }

@@ -14,7 +14,7 @@ pub fn coated(slide: Slide, coats: fn(Int) -> Int) -> Surface {
 }
 
 // Plays as a careful apprentice would. She sweeps over each mark in turn, and turns round when
-// there's nothing left to polish ahead of her. `wanted` gives the coats for each panel.
+// there's nothing left to polish ahead of her, or she meets the bumper. `wanted` gives the coats for each panel.
 pub fn careful_controls(shift: Shift, wanted: [Int]) -> Controls? {
   (skater, coats) = (shift.skater, shift.surface.coats)
   first = try List.filled_by(wanted.size, i => i).first_where(i => coats[i] < wanted[i])
@@ -23,7 +23,8 @@ pub fn careful_controls(shift: Shift, wanted: [Int]) -> Controls? {
   while coats[last] >= wanted[last] { last -= 1 }
 
   here = panel_at(skater.place)
-  push: Direction = if here < first { :onward } else if here > last { :back } else { skater.facing }
+  must_turn = here > last or skater.place > shift.job.slide.length() - 600
+  push: Direction = if here < first { :onward } else if must_turn { :back } else { skater.facing }
   is_needed = coats[here] < wanted[here] and shift.just_polished != some(here)
   is_struggling = coats[here] > 0 and 0.0 <= push.sign() * skater.speed < 2.0
   Controls { push, is_scuffing: is_needed, is_crouching: is_struggling }

@@ -5,6 +5,8 @@ import ../rules/jobs { Job, JobName, advice }
 import ./badges { StarRow, Swatch }
 
 pub view Briefing() {
+  live offers_night = game.progress.stars(game.shift.job.name) > 0
+
   <section class="sheet panel">
     <hgroup>
       <h1>"Polish as You Go"</h1>
@@ -27,9 +29,15 @@ pub view Briefing() {
         <StarRow stars={game.progress.stars(name)}/>
       }
     </tabs.Tabs>
-    <tabs.Panel id="jobs" class="job"><Orders job={game.shift.job}/></tabs.Panel>
+    <tabs.Panel id="jobs" class="job">
+      <Orders job={game.shift.job}/>
+      if @offers_night { <NightTerms name={game.shift.job.name}/> }
+    </tabs.Panel>
     <div class="actions">
       <button class="primary" autofocus on.click={game.start()}>"Start the shift"</button>
+      if @offers_night {
+        <button on.click={game.start_night()}>"Night shift"</button>
+      }
       <button on.click={game.open_help()}>"How to play"</button>
     </div>
   </section>
@@ -45,5 +53,12 @@ view Orders(job: Job) {
   <p class="advice">"“{advice(job.name)}”"</p>
   <p class="dummies">
     for trousers in job.dummies { <Swatch trousers={trousers}/> }
+  </p>
+}
+
+view NightTerms(name: JobName) {
+  <p class="eyebrow night-terms">
+    "At night: {name.tin} coats in the tin · par {name.par}"
+    if game.progress.night_record(name) is some(record) { " · record {record}" }
   </p>
 }

@@ -1,6 +1,7 @@
-import test_tabs { css, role }
+import test_tabs { BrowserTab, css, role }
 import ../page_helpers {
-  gauge, open_game, outcomes, pick, polish_the_hump, stars_on_tabs, start_game, whistle_and_skip,
+  early_save, gauge, load_save, open_game, outcomes, pick, polish_the_hump, stars_on_tabs,
+  start_game, whistle_and_skip,
 }
 
 with test_tabs
@@ -83,4 +84,44 @@ test "saved stars are shown, and damaged ones are ignored" {
   tab.store(:local, "progress", `{"best":[["tiddler",9]]}`)
   tab.reload()
   expect tab.texts(css("h2")) == ["The Tiddler"] and stars_on_tabs(tab) == [0, 0, 0, 0, 0, 0]
+}
+
+// Each slide's night terms, or "" if it isn't offered at night.
+fn nights_offered(tab: BrowserTab) -> List<Text> {
+  JobName.all.map(name => {
+    pick(tab, name)
+    terms = tab.texts(css(".night-terms")).join("")
+    expect tab.is_visible("Night shift") == (terms != "")
+    terms
+  })
+}
+
+test "a new player is offered no nights, and an old save gets them on the slides with stars" {
+  tab = open_game()
+  expect nights_offered(tab) == ["", "", "", "", "", ""]
+  load_save(tab, early_save)
+  expect stars_on_tabs(tab) == [3, 1, 0, 0, 0, 0]
+  expect nights_offered(tab) == [
+    "At night: 8 coats in the tin · par 4",
+    "At night: 14 coats in the tin · par 10",
+    "",
+    "",
+    "",
+    "",
+  ]
+}
+
+test "a slide that offers a night can still be played by day, with no tin" {
+  tab = open_game()
+  load_save(tab, early_save)
+  pick(tab, :camel)
+  tab.click("Night shift")
+  expect gauge(tab, "tin") == "14" and gauge(tab, "clock") == "0:45"
+  tab.click("Pause")
+  tab.click("All slides")
+  tab.click("Start the shift")
+  expect gauge(tab, "tin") == "" and gauge(tab, "clock") == "0:45"
+  tab.click("Pause")
+  tab.click("Start over")
+  expect gauge(tab, "tin") == ""
 }

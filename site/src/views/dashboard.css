@@ -4,6 +4,7 @@
 .gauges dd { margin: 0; font-size: 1.5rem; font-weight: 700; font-variant-numeric: tabular-nums; line-height: 1.2 }
 .speed { width: 2.2rem }
 .underfoot { width: 5.2rem }
+.tin { min-width: 1.8rem }
 .is-urgent dd { color: var(--coral) }
 
 .plan { flex: 0 1 362px; min-width: 0 }

@@ -31,6 +31,12 @@ pub view Gauges() {
       <dt>"Underfoot"</dt>
       <dd>{shine_name(@coats)}</dd>
     </div>
+    if game.shift.tin is some(left) {
+      <div class="tin" class.is-urgent={left == 0}>
+        <dt>"Tin"</dt>
+        <dd>{left}</dd>
+      </div>
+    }
   </dl>
 }
 

@@ -1,13 +1,12 @@
-import test_tabs { BrowserTab, css, wait }
+import test_tabs { css, wait }
 import ../page_helpers {
-  open_on_phone, outcomes, pick, polish_exactly, start_game, whistle_and_skip,
+  gauge, open_on_phone, outcomes, pick, polish_exactly, start_game, start_night, tip_on,
+  whistle_and_skip,
 }
 import ../rules/helpers { chalked, chalked_and, mirrored }
 import ../rules/jobs { Job }
 
 with test_tabs
-
-fn tip_on(tab: BrowserTab) -> Text { tab.texts(css(".tip")).join("") }
 
 test "just the chalk's coats are good news" {
   set_time_limit(120s)
@@ -51,4 +50,30 @@ test "on a small phone, either way up, his count of extra coats shows whole and 
   whistle_and_skip(tab)
   expect outcomes(tab) == ["Too fast, at 22.4 km/h", "Arrived at 20.1 km/h", "Arrived at 16.9 km/h"]
   expect tab.is_visible("Too slick")
+}
+
+test "scuffing down the Tiddler at night takes the gauge from 8 to 0, and the foreman says so" {
+  set_time_limit(120s)
+  tab = start_night(:tiddler)
+  expect gauge(tab, "clock") == "1:00" and tip_on(tab) == "The clock waits until you move."
+  var readings: List<Text> = [gauge(tab, "tin")]
+  tab.key_down("space")
+  tab.key_down("right")
+  for _ in 0..60 {
+    wait(100ms)
+    left = gauge(tab, "tin")
+    if readings.last() != some(left) { readings.push(left) }
+    expect tip_on(tab)
+      == if left == "0" {
+        "The tin's empty. Blow the whistle!"
+      } else {
+        "A coat does most in a dip."
+      }
+  }
+
+  expect readings.join(" ") == "8 7 6 5 4 3 2 1 0"
+  expect gauge(tab, "underfoot") == "Dull" and tab.count(css(".is-good-news")) == 0
+  tab.click("Pause")
+  tab.click("Back to work")
+  expect tip_on(tab) == "The clock waits until you move."
 }

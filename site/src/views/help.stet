@@ -44,6 +44,12 @@ pub view Help() {
         " and each one that fails costs a star. If the dummies only "
         "stuck, you get at least {overtime_seconds} seconds to touch up."
       </li>
+      <li>
+        <b>"The night shift"</b>
+        " opens once a slide has a star. There's no chalk, no stars are won or lost, and each coat "
+        "comes out of one tin, which a touch-up doesn't refill. Pass with as few coats as you can. "
+        "The fewest is your record, and par or better earns a moon."
+      </li>
     </ul>
     <shortcuts.Sheet commands={commands.all}/>
     <div class="actions help-actions">

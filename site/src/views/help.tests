@@ -1,5 +1,5 @@
 import test_tabs { css, role, wait }
-import ../page_helpers { gauge, open_game, open_on_phone, start_game }
+import ../page_helpers { gauge, open_game, open_on_phone, start_game, start_night }
 
 with test_tabs
 
@@ -7,6 +7,7 @@ test "the instructions open from the first screen, and close again" {
   tab = open_game()
   tab.click("How to play")
   expect tab.is_visible(role(:dialog, "How to play")) and not tab.is_visible("Start over")
+  expect tab.is_visible("The night shift")
   tab.click("Got it")
   expect not tab.is_visible(role(:dialog))
 }
@@ -104,4 +105,14 @@ test "the sound is switched by M or by its button, and the choice is kept" {
   expect tab.attribute("Sound", "aria-pressed") == "false"
   tab.click("Sound")
   expect tab.attribute("Sound", "aria-pressed") == "true"
+}
+
+test "starting over from a pause at night stays at night, with the tin full again" {
+  tab = start_night(:tiddler)
+  tab.press("space")
+  wait(200ms)
+  expect gauge(tab, "tin") == "7"
+  tab.click("Pause")
+  tab.click("Start over")
+  expect gauge(tab, "tin") == "8" and gauge(tab, "underfoot") == "Dull"
 }

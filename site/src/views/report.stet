@@ -24,7 +24,7 @@ pub view Report() {
     // This is above the outcomes, so that "Start over" never comes up under a finger meant for it.
     if game.verdict is none {
       <button class="small" on.click={game.skip_to_verdict()}>"Skip to the verdict"</button>
-    } else if game.verdict == some(:approved) {
+    } else if game.shift.stars() > 0 {
       <p class="award">
         <StarRow stars={game.shift.stars()}/>
         <small>"{game.progress.total()} of {JobName.all.size * 3} on the pier"</small>
@@ -32,7 +32,7 @@ pub view Report() {
     }
     <Outcomes/>
     if game.verdict is some(verdict) {
-      <p class="explanation">{wording.explanation(verdict)}</p>
+      <p class="explanation">{wording.explanation(verdict, game.shift.is_night())}</p>
       <NextSteps verdict={verdict}/>
     }
   </section>

@@ -1,7 +1,7 @@
 import test_tabs { BrowserTab, css, wait }
 import ../page_helpers {
-  gauge, open_on_phone, outcomes, pick, polish_everything, scuff_onward, start_game, start_job,
-  whistle_and_skip,
+  gauge, open_on_phone, outcomes, pick, polish_everything, polish_patches, scuff_onward, start_game,
+  start_job, start_night, starred_save, whistle_and_skip,
 }
 import ../rules/jobs { JobName }
 
@@ -130,4 +130,32 @@ test "in any window, tapping a button twice never costs the polish or a whistle"
     tab.tap("Pause")
     tab.tap("All slides")
   }
+}
+
+test "stuck dummies and an empty tin are out of polish, and starting over fills it" {
+  set_time_limit(120s)
+  (failures, headline) = each((0, "Out of polish"), (2, "That was the last whistle"))
+  tab = start_night(:tiddler)
+  for _ in 0..failures {
+    whistle_and_skip(tab)
+    tab.click("Touch it up")
+  }
+
+  polish_patches(tab, :tiddler, [(19, 22, 2)])
+  whistle_and_skip(tab)
+  expect outcomes(tab) == ["Stuck on hump 1", "Stuck on hump 1"]
+  expect tab.texts(css("h2")) == [headline]
+  expect tab.texts(css(".actions button")) == ["Start over", "All slides"]
+  tab.click("Start over")
+  expect gauge(tab, "tin") == "8" and tab.stored(:local, "progress") == starred_save
+}
+
+test "too slick at night doesn't say to keep the dips dull" {
+  set_time_limit(120s)
+  tab = start_night(:tiddler)
+  polish_patches(tab, :tiddler, [(6, 9, 2)])
+  whistle_and_skip(tab)
+  expect tab.texts(css("h2")) == ["Too slick"] and outcomes(tab)[0] == "Too fast, at 18.7 km/h"
+  expect tab.texts(css(".explanation")) == ["Polish doesn't come off. Start over with less."]
+  expect tab.stored(:local, "progress") == starred_save
 }
