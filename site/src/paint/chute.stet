@@ -24,6 +24,11 @@ pub fn draw(pen: Pen, job: Job, surface: Surface, left: F64, right: F64, time: F
   claim if not job.shows_coats { ring never called }
   claim before words(_, _, _, _, text) { job.shows_coats or text is "KEEP DULL" | "SHINE ×?" }
 
+  // A night's job has no marks, and then nothing of the chalk is drawn.
+  claim if job.marks.is_empty() {
+    chalk never called and ring never called and words never called
+  }
+
   for mark in job.marks { chalk(pen, job, mark) }
   for panel, coats in surface.coats {
     start = F64(panel) * panel_width

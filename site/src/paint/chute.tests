@@ -1,6 +1,6 @@
 import test_tabs
 import test_tabs { wait }
-import ../page_helpers { hold, open_game, pick, start_job, whistle_and_skip }
+import ../page_helpers { hold, open_game, pick, start_job, start_night, whistle_and_skip }
 import ../rules/jobs { JobName }
 import ../rules/shift { Shift }
 import ../rules/skater { Controls, Direction }
@@ -34,6 +34,34 @@ test "every slide shows its chalk, with a ring for each coat, but the last two h
   overview = overview_of(tab, name)
   shown = List.filled_by(overview.slide.panel_count, panel => read_chalk(overview, panel))
   expect shown.join("") == chalk_on(name)
+}
+
+test "at night no slide shows a stripe, a ring or a slate, and a coat still lights its bulb" {
+  set_time_limit(120s)
+  job = Job(each(JobName.all))
+  tab = start_night(job.name)
+  tab.press("space")
+  wait(200ms)
+  whistle_and_skip(tab)
+  overview = overview_of(tab, job.name)
+  shown = List.filled_by(job.slide.panel_count - 1, i => read_chalk(overview, i + 1))
+  expect shown.all(chalk => chalk == ".")
+  expect overview.color(middle_of(0) - 0.4, -0.77) == "#fff6c2"
+  expect slates_on(overview, job) == 0
+
+  tab.click("All slides")
+  expect slates_on(overview_of(tab, job.name), job) == job.marks.size
+}
+
+// Looks for the dark face of a slate below each of the day's marks, over its lettering.
+fn slates_on(overview: Overview, job: Job) -> Int {
+  job.marks.count(mark => {
+    x = F64(mark.from + mark.to) * 0.75
+    lowest = min(job.slide.height(x - 1.6), min(job.slide.height(x), job.slide.height(x + 1.6)))
+    [-1.0, 0.0, 1.0].all(side => {
+      overview.color(x + side, lowest - 1.82 - job.slide.height(x + side)) == ink
+    })
+  })
 }
 
 // She scuffs all the while, and doubles back, so that there's every number of coats.

@@ -23,7 +23,7 @@ pub fn draw(pen: Pen, screen: Screen, camera: Camera, shift: Shift, cast: Cast, 
   claim chute.draw(job: shift.job, surface: shift.surface) called
 
   fit(pen, screen)
-  backdrop.draw(pen, screen, camera, time)
+  backdrop.draw(pen, screen, camera, shift.is_night(), time)
   moved(pen, (screen.width / 2.0, screen.height / 2.0), () => {
     pen.scale(camera.scale, -camera.scale)
     pen.translate(-camera.x, -camera.y)

@@ -1,5 +1,7 @@
-import test_tabs { BrowserTab, wait }
-import ../page_helpers { hold, open_game, polish_the_hump, start_game, whistle_and_skip }
+import test_tabs { BrowserTab, role, wait }
+import ../page_helpers {
+  hold, open_game, polish_the_hump, start_game, start_night, whistle_and_skip,
+}
 import ../rules/jobs { Job }
 import ./pixels { coats_colored, hex_at, middle_of, plan_color, screen_with_card }
 
@@ -94,4 +96,33 @@ test "the flags stay up while she works" {
   camera = Camera.following(screen, slide, Skater {})
   y = camera.screen_y(screen, slide.height(18.0) + 1.62)
   expect hex_at(tab, "The slide", 700.0 + (18.3 - camera.x) * camera.scale, y) == "#4f8cf0"
+}
+
+// Down the right of the picture, from the top of the sky to just over the far shore.
+fn sky_brightness(tab: BrowserTab) -> List<Int> {
+  wait(2s)
+  [8.0, 120.0, 200.0].map(y => {
+    color = tab.color_at(role(:img, "The slide"), 895.0, y)
+    color.r + color.g + color.b
+  })
+}
+
+test "the sky is less than half as bright at night, until she's back at the orders" {
+  day = sky_brightness(start_game())
+  tab = start_night(:tiddler)
+  working = sky_brightness(tab)
+  whistle_and_skip(tab)
+  judged = sky_brightness(tab)
+  tab.click("All slides")
+  orders = sky_brightness(tab)
+  expect day.size.all_below(i => max(working[i], judged[i]) * 2 < min(day[i], orders[i]))
+}
+
+test "the flags stay up at night" {
+  tab = start_night(:tiddler)
+  wait(500ms)
+  expect plan_color(tab, Job(:tiddler).slide, 18.3, 31.0) == "#4f8cf0"
+  whistle_and_skip(tab)
+  wait(4s)
+  expect scene_color(tab, 18.55, 1.64) == "#4f8cf0"
 }
