@@ -18,6 +18,11 @@ claim before Progress.record(_, job, stars) {
   any Shift.stars(shift) returned earned { shift.job.name == job and earned == stars }
 }
 
+// The only coats that are recorded for a job are ones that a night on that job has passed with.
+claim before Progress.record_night(_, job, coats) {
+  any Shift.night_score(shift) returned score { shift.job.name == job and score == some(coats) }
+}
+
 // Nothing on the page asks how many coats a panel wants, on a slide that hides them.
 claim before Job.coats_wanted(job, _) { job.shows_coats }
 

@@ -29,6 +29,9 @@ pub var shows_help = false
 pub var runs = runs_on(@shift)
 pub var replay_time = 0.0
 
+// Whether the latest whistle set a night's record.
+pub var is_new_record = false
+
 // The part of a tick that has passed since the last whole one.
 var spare_ticks = 0.0
 
@@ -59,10 +62,10 @@ fn set_up(take fresh: Shift) {
 
 // Starts this slide afresh. A day stays a day, and a night a night.
 pub fn start() {
-  if @shift.is_night() { start_night() } else { begin(Shift(Job(@shift.job.name))) }
+  if @shift.is_night() { start_at_night() } else { begin(Shift(Job(@shift.job.name))) }
 }
 
-pub fn start_night() { begin(Shift.at_night(Job(@shift.job.name))) }
+pub fn start_at_night() { begin(Shift.at_night(Job(@shift.job.name))) }
 
 fn begin(take fresh: Shift) {
   set_up(fresh)
@@ -94,6 +97,13 @@ fn pause() {
 }
 
 pub fn blow_whistle() {
+  // Nights never record stars, and days never record coats.
+  claim if old @shift.is_night() {
+    Progress.record never called
+  } else {
+    Progress.record_night never called
+  }
+
   if not @is_on_the_job { return }
   @shift.blow_whistle()
   send_dummies()
@@ -103,6 +113,10 @@ pub fn blow_whistle() {
   // Saving now means that leaving in the middle of the ride loses nothing.
   (job, stars) = (@shift.job.name, @shift.stars())
   if stars > 0 { @saved.change(it => it.record(job, stars)) }
+
+  // It's compared with the newest save, which may be another tab's.
+  @is_new_record =
+    @shift.night_score() is some(coats) and @saved.change(it => it.record_night(job, coats))
 }
 
 fn send_dummies() {

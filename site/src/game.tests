@@ -1,9 +1,10 @@
-import test_tabs { css, wait }
+import test_tabs { BrowserTab, css, wait }
 import ./page_helpers {
-  gauge, open_game, polish_exactly, polish_the_hump, stars_on_tabs, start_game, start_job,
+  early_save, gauge, moons_on_tabs, open_game, outcomes, pick, polish_everything, polish_exactly,
+  polish_from, polish_patches, start_night, polish_the_hump, stars_on_tabs, start_game, start_job,
   whistle_and_skip,
 }
-import ./rules/helpers { chalked }
+import ./rules/helpers { chalked, night_with, patched }
 
 with test_tabs
 
@@ -111,4 +112,137 @@ test "a later slide can be passed by the keyboard, and its stars are saved as it
   tab.click(next_step)
   expect tab.texts(css("h2")) == [next_title]
   expect stars_on_tabs(tab) == JobName.all.map(other => if other == name { 3 } else { 0 })
+}
+
+fn score(tab: BrowserTab) -> List<Text> { tab.texts(css(".score > *")) }
+
+fn save_with_record(coats: Int) -> Text {
+  `{"best":[["tiddler",3],["camel",1]],"records":[["tiddler",` + "{coats}]]\}"
+}
+
+test "the first pass at night is a record, and shows no stars" {
+  set_time_limit(120s)
+  tab = start_night(:tiddler, save: early_save)
+  polish_everything(tab)
+  tab.click("Whistle")
+  expect tab.stored(:local, "progress") == save_with_record(8) and score(tab) == []
+  tab.click("Skip to the verdict")
+  expect tab.is_visible("Open for riders!")
+    and score(tab) == ["8 coats used · par 4", "New record!"]
+  expect outcomes(tab) == ["Arrived at 15.3 km/h", "Arrived at 10.5 km/h"]
+  expect tab.count(css(".stars")) == 0 and not tab.screen().contains("on the pier")
+  tab.click("Next slide")
+  expect tab.texts(css("h2")) == ["The Camel"] and moons_on_tabs(tab) == []
+  tab.click("Start the shift")
+  expect gauge(tab, "tin") == ""
+}
+
+test "fewer coats are a new record, but a tie or more aren't, and a reload keeps it" {
+  set_time_limit(180s)
+  tab = start_night(:tiddler, save: save_with_record(8))
+  polish_patches(tab, :tiddler, [(7, 8, 2)])
+  whistle_and_skip(tab)
+  expect outcomes(tab) == ["Arrived at 15.3 km/h", "Arrived at 10.4 km/h"]
+  expect score(tab) == ["4 coats used · par 4", "New record!"]
+
+  tab.click("Play again")
+  polish_patches(tab, :tiddler, [(7, 8, 2)])
+  whistle_and_skip(tab)
+  expect score(tab) == ["4 coats used · par 4"]
+
+  tab.click("Play again")
+  polish_patches(tab, :tiddler, [(9, 11, 2)])
+  whistle_and_skip(tab)
+  expect outcomes(tab) == ["Arrived at 13.5 km/h", "Arrived at 7.5 km/h"]
+  expect score(tab) == ["6 coats used · par 4"]
+
+  tab.reload()
+  pick(tab, :tiddler)
+  expect tab.is_visible("At night: 8 coats in the tin · par 4 · record 4")
+  expect moons_on_tabs(tab) == [1] and stars_on_tabs(tab) == [3, 1, 0, 0, 0, 0]
+}
+
+test "a pass after a touch-up can be a record too" {
+  set_time_limit(120s)
+  tab = start_night(:tiddler, save: save_with_record(4))
+  polish_patches(tab, :tiddler, [(7, 7, 1)])
+  whistle_and_skip(tab)
+  expect tab.is_visible("Not shiny enough") and score(tab) == []
+  expect outcomes(tab) == ["Arrived at 11.1 km/h", "Stuck on hump 1"]
+  expect tab.stored(:local, "progress") == save_with_record(4)
+  tab.click("Touch it up")
+  expect gauge(tab, "tin") == "7"
+
+  var model = night_with(:tiddler, [(7, 7, 1)])
+  model.touch_up()
+  polish_from(tab, model, patched(:tiddler, [(6, 8, 1)]))
+  whistle_and_skip(tab)
+  expect tab.is_visible("The Tiddler · whistle 2 of 3")
+  expect outcomes(tab) == ["Arrived at 13.7 km/h", "Arrived at 7.6 km/h"]
+  expect score(tab) == ["3 coats used · par 4", "New record!"]
+  expect tab.stored(:local, "progress") == save_with_record(3)
+}
+
+test "a record is saved when the clock blows the whistle, and one star stays one" {
+  set_time_limit(180s)
+  tab = start_night(:tiddler, save: `{"best":[["tiddler",1]]}`)
+  tab.resize(400, 300)
+  tab.set_frame_rate(4)
+  polish_everything(tab)
+  wait(51s)
+  expect tab.is_visible("Here they come…")
+  expect tab.stored(:local, "progress") == `{"best":[["tiddler",1]],"records":[["tiddler",8]]}`
+}
+
+test "of two tabs that pass at night, the better record is kept, and the worse isn't called new" {
+  set_time_limit(180s)
+  (better, worse) =
+    (start_night(:tiddler, save: early_save), start_night(:tiddler, save: early_save))
+  polish_patches(better, :tiddler, [(6, 8, 1)])
+  polish_everything(worse)
+  for tab in [better, worse] { whistle_and_skip(tab) }
+  expect score(better) == ["3 coats used · par 4", "New record!"]
+  expect score(worse) == ["8 coats used · par 4"]
+  expect worse.stored(:local, "progress") == save_with_record(3)
+}
+
+test "a night goes by what another tab has saved, even before this one has heard of it" {
+  set_time_limit(120s)
+  (theirs, is_new, kept) = each(
+    (`["tiddler",5]`, false, `["tiddler",5]`),
+    (`["camel",11]`, true, `["camel",11],["tiddler",8]`),
+  )
+  tab = start_night(:tiddler, save: early_save)
+  polish_everything(tab)
+  stars = `{"best":[["tiddler",3],["camel",2]],"records":[`
+  tab.store(:local, "progress", stars + theirs + "]}", is_heard: false)
+  whistle_and_skip(tab)
+  expect tab.is_visible("8 coats used · par 4") and tab.is_visible("New record!") == is_new
+  expect tab.stored(:local, "progress") == stars + kept + "]}"
+}
+
+test "a pass by day sets no record, and keeps one that another tab has saved" {
+  set_time_limit(120s)
+  tab = start_game()
+  polish_patches(tab, :tiddler, [(6, 8, 1)])
+  tab.store(
+    :local,
+    "progress",
+    `{"best":[["tiddler",1]],"records":[["tiddler",8]]}`,
+    is_heard: false,
+  )
+  whistle_and_skip(tab)
+  expect tab.count(css(".award .is-earned")) == 3 and score(tab) == []
+  expect tab.stored(:local, "progress") == `{"best":[["tiddler",3]],"records":[["tiddler",8]]}`
+}
+
+test "with the browser's storage full, a record is still shown, with the same notice" {
+  set_time_limit(120s)
+  tab = start_night(:tiddler, save: early_save)
+  polish_everything(tab)
+  tab.set_storage_full(true)
+  whistle_and_skip(tab)
+  expect score(tab) == ["8 coats used · par 4", "New record!"]
+  expect tab.is_visible("Your changes couldn't be saved on this device.")
+  expect tab.stored(:local, "progress") == early_save
 }

@@ -73,6 +73,11 @@ pub fn stars_on_tabs(tab: BrowserTab) -> List<Int> {
   List.filled_by(6, i => tab.count(css("[role=tab]:nth-child({i + 1}) .is-earned")))
 }
 
+// The slides whose tabs have a moon, counted from 1.
+pub fn moons_on_tabs(tab: BrowserTab) -> List<Int> {
+  [1, 2, 3, 4, 5, 6].filter(n => tab.is_visible(css("[role=tab]:nth-child({n}) .moon")))
+}
+
 pub fn whistle_and_skip(tab: BrowserTab) {
   tab.click("Whistle")
   tab.click("Skip to the verdict")

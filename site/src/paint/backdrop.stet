@@ -1,4 +1,5 @@
-// The sky, the sea and the far shore, at sunset or at night. These are drawn in pixels, with y pointing down.
+// The sky, the sea and the far shore, at sunset or at night. These are drawn in pixels, with y
+// pointing down.
 import browser
 import math { tau }
 import ../camera { Camera, Screen, deck_height }

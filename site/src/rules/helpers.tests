@@ -14,7 +14,8 @@ pub fn coated(slide: Slide, coats: fn(Int) -> Int) -> Surface {
 }
 
 // Plays as a careful apprentice would. She sweeps over each mark in turn, and turns round when
-// there's nothing left to polish ahead of her, or she meets the bumper. `wanted` gives the coats for each panel.
+// there's nothing left to polish ahead of her, or she meets the bumper. `wanted` gives the coats
+// for each panel.
 pub fn careful_controls(shift: Shift, wanted: [Int]) -> Controls? {
   (skater, coats) = (shift.skater, shift.surface.coats)
   first = try List.filled_by(wanted.size, i => i).first_where(i => coats[i] < wanted[i])

@@ -4,4 +4,7 @@
 .is-earned { color: var(--gold) }
 .is-earned :global(svg) { fill: currentColor }
 
+.moon { display: inline-flex; color: #dfe7ff; font-size: 0.8rem }
+.moon :global(svg) { width: 1em; height: 1em; fill: currentColor }
+
 .swatch { display: inline-flex; align-items: center; gap: 6px; white-space: nowrap }

@@ -11,6 +11,10 @@ pub view StarRow(stars: Int) {
   </span>
 }
 
+pub view Moon() {
+  <span class="moon" role="img" aria-label="Moon, for par at night"><Icon name={icons.moon}/></span>
+}
+
 pub view Swatch(trousers: Trousers) {
   <span class="swatch">
     <svg viewBox="0 0 12 14" width="15" aria-hidden="true" fill={cloth_color(trousers)}>

@@ -10,6 +10,7 @@ hgroup p { color: var(--cream) }
 .job-tabs { display: flex; gap: 5px; width: 100%; margin: 0; padding: 0; border: 0; background: none; box-shadow: none; overflow: visible }
 
 .job-tabs :global([role="tab"]) {
+  position: relative;
   flex: 1;
   flex-direction: column;
   gap: 2px;
@@ -24,6 +25,7 @@ hgroup p { color: var(--cream) }
 
 .job-tabs :global([aria-selected="true"]) { border-color: var(--gold); background: rgb(255 210 87 / 0.16); box-shadow: none }
 .job-number { font-size: 1.05rem; font-weight: 700; line-height: 1.2 }
+.job-moon { position: absolute; top: 2px; right: 1px; display: flex }
 
 .job { display: grid; gap: 6px; margin: 0; padding: 0 }
 header { display: flex; flex-wrap: wrap; align-items: baseline; justify-content: space-between; column-gap: 10px }

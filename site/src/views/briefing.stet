@@ -2,7 +2,7 @@
 import widgets/tabs
 import ../game
 import ../rules/jobs { Job, JobName, advice }
-import ./badges { StarRow, Swatch }
+import ./badges { Moon, StarRow, Swatch }
 
 pub view Briefing() {
   live offers_night = game.progress.stars(game.shift.job.name) > 0
@@ -27,6 +27,7 @@ pub view Briefing() {
         <span class="job-number" aria-hidden="true">"{Int(name) + 1}"</span>
         <span class="sr-only">{name.title}</span>
         <StarRow stars={game.progress.stars(name)}/>
+        if game.progress.has_moon(name) { <span class="job-moon"><Moon/></span> }
       }
     </tabs.Tabs>
     <tabs.Panel id="jobs" class="job">
@@ -36,7 +37,7 @@ pub view Briefing() {
     <div class="actions">
       <button class="primary" autofocus on.click={game.start()}>"Start the shift"</button>
       if @offers_night {
-        <button on.click={game.start_night()}>"Night shift"</button>
+        <button on.click={game.start_at_night()}>"Night shift"</button>
       }
       <button on.click={game.open_help()}>"How to play"</button>
     </div>

@@ -1,7 +1,8 @@
+import json
 import test_tabs { BrowserTab, css, role }
 import ../page_helpers {
-  early_save, gauge, load_save, open_game, outcomes, pick, polish_the_hump, stars_on_tabs,
-  start_game, whistle_and_skip,
+  early_save, gauge, load_save, moons_on_tabs, open_game, outcomes, pick, polish_the_hump,
+  stars_on_tabs, start_game, whistle_and_skip,
 }
 
 with test_tabs
@@ -100,7 +101,7 @@ test "a new player is offered no nights, and an old save gets them on the slides
   tab = open_game()
   expect nights_offered(tab) == ["", "", "", "", "", ""]
   load_save(tab, early_save)
-  expect stars_on_tabs(tab) == [3, 1, 0, 0, 0, 0]
+  expect stars_on_tabs(tab) == [3, 1, 0, 0, 0, 0] and moons_on_tabs(tab) == []
   expect nights_offered(tab) == [
     "At night: 8 coats in the tin · par 4",
     "At night: 14 coats in the tin · par 10",
@@ -124,4 +125,32 @@ test "a slide that offers a night can still be played by day, with no tin" {
   tab.click("Pause")
   tab.click("Start over")
   expect gauge(tab, "tin") == ""
+}
+
+test "the orders show a record, and a tab has a moon for one at or below par" {
+  tab = open_game()
+  load_save(
+    tab,
+    `{"best":[["tiddler",3],["camel",1],["kraken",2]],"records":[["tiddler",5],["camel",10],["kraken",13]]}`,
+  )
+  expect moons_on_tabs(tab) == [2, 5] and stars_on_tabs(tab) == [3, 1, 0, 0, 2, 0]
+  expect nights_offered(tab).filter(terms => terms != "") == [
+    "At night: 8 coats in the tin · par 4 · record 5",
+    "At night: 14 coats in the tin · par 10 · record 10",
+    "At night: 20 coats in the tin · par 14 · record 13",
+  ]
+
+  expect [1, 2].map(n => tab.name_of(css("[role=tab]:nth-child({n})")))
+    == ["The Tiddler 3 stars", "The Camel 1 star Moon, for par at night"]
+}
+
+test "a record outside its slide's tin, or damaged stars, hide all the stars and records" {
+  tab = open_game()
+  (stars, record, is_sound) = each((3, 8, true), (3, 9, false), (3, 0, false), (9, 8, false))
+  load_save(
+    tab,
+    json.fill(`{"best":[["tiddler",?]],"records":[["camel",10],["tiddler",?]]}`, stars, record),
+  )
+  expect stars_on_tabs(tab)[0] == if is_sound { 3 } else { 0 }
+  expect moons_on_tabs(tab).size == if is_sound { 1 } else { 0 }
 }

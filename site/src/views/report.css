@@ -16,6 +16,9 @@
 .award { display: flex; align-items: center; justify-content: space-between; font-size: 2.2rem }
 .award small { color: var(--faint); font-size: 0.85rem }
 
+.score { display: flex; flex-wrap: wrap; justify-content: space-between; column-gap: 12px; font-weight: 700 }
+.score strong { color: var(--gold) }
+
 /* While the dummies ride, the card keeps out of their way. */
 .is-watching { gap: 8px; width: min(22rem, 100% - 2 * var(--edge)); padding: 12px 16px }
 .is-watching h2 { font-size: 1.2rem }

@@ -29,6 +29,11 @@ pub view Report() {
         <StarRow stars={game.shift.stars()}/>
         <small>"{game.progress.total()} of {JobName.all.size * 3} on the pier"</small>
       </p>
+    } else if game.shift.night_score() is some(coats) {
+      <p class="score">
+        <span>"{coats.with_noun("coat")} used · par {game.shift.job.name.par}"</span>
+        if game.is_new_record { <strong>"New record!"</strong> }
+      </p>
     }
     <Outcomes/>
     if game.verdict is some(verdict) {
