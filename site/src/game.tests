@@ -130,6 +130,7 @@ test "the first pass at night is a record, and shows no stars" {
   expect tab.is_visible("Open for riders!")
     and score(tab) == ["8 coats used · par 4", "New record!"]
   expect outcomes(tab) == ["Arrived at 15.3 km/h", "Arrived at 10.5 km/h"]
+  expect tab.texts(css(".hump-speeds b")) == ["10.8"]
   expect tab.count(css(".stars")) == 0 and not tab.screen().contains("on the pier")
   tab.click("Next slide")
   expect tab.texts(css("h2")) == ["The Camel"] and moons_on_tabs(tab) == []

@@ -5,7 +5,7 @@ import ./rules/shift { Verdict }
 import ./rules/slide { Slide, meters }
 
 pub fn outcome(job: Job, ride: Ride) -> Text {
-  speed = "{ride.last_speed() / 10}.{ride.last_speed() % 10} km/h"
+  speed = "{in_km_per_hour(ride.last_speed())} km/h"
   hump = hump_near(job.slide, meters(ride.reach()))
   match ride.ending {
     :passed => "Arrived at {speed}"
@@ -17,6 +17,13 @@ pub fn outcome(job: Job, ride: Ride) -> Text {
     }
     :flew_off => if hump is some(number) { "Flew off hump {number}" } else { "Flew off" }
   }
+}
+
+fn in_km_per_hour(tenths: Int) -> Text { "{tenths / 10}.{tenths % 10}" }
+
+// A dash stands for a top that the dummy didn't reach still moving.
+pub fn hump_speeds(slide: Slide, ride: Ride) -> Text {
+  slide.crest_places().map(top => ride.speed_at(top).map(in_km_per_hour) else "—").join(", ")
 }
 
 // A hump takes in the way up to it, and the first few meters over its top.

@@ -1,4 +1,4 @@
-import ./rules/helpers { coated }
+import ./rules/helpers { Patch, at_par, coated, night_with }
 import ./rules/jobs { JobName }
 import ./rules/slide { Slope }
 import ./rules/surface { Coats }
@@ -42,4 +42,31 @@ test "a dummy that failed on a hump is said to be on the nearest one" (pattern: 
         == if is_near_the_end { "Stopped short of the end" } else { "Stuck on hump {hump}" }
     }
   }
+}
+
+fn over_the_humps(name: JobName, patches: [Patch]) -> Text {
+  shift = night_with(name, patches)
+  hump_speeds(shift.job.slide, shift.rides[shift.rides.size - 1])
+}
+
+test "the last dummy's speeds over the humps are the owner's" {
+  expect JobName.all.map(name => over_the_humps(name, at_par(name))) == [
+    "10.6", "10.5, 7.3", "11.6, 10.3", "10.5, 6.5, 13.2", "11.2, 7.0, 16.5", "6.2, 8.0, 7.8, 9.5",
+  ]
+
+  expect over_the_humps(:tiddler, [(1, 8, 1)]) == "10.8"
+  expect over_the_humps(:tiddler, [(6, 8, 1)]) == "6.8"
+  expect over_the_humps(:tiddler, [(7, 7, 1)]) == "—"
+  expect over_the_humps(:camel, [(6, 9, 1)]) == "9.2, —"
+}
+
+test "a dummy that stops on the very top has a dash, and one that flies off there has its speed" {
+  (tiddler, herring) = (Job(:tiddler), Job(:red_herring))
+  stuck = tiddler.send_dummies(coated(tiddler.slide, _ => 0))[0]
+  expect stuck.ending == :stuck and stuck.reach() == 18_000
+  expect hump_speeds(tiddler.slide, stuck) == "—"
+
+  flown = herring.send_dummies(coated(herring.slide, panel => if panel < 11 { 1 } else { 0 }))[0]
+  expect flown.ending == :flew_off and flown.reach() == 22_500
+  expect hump_speeds(herring.slide, flown) == "{in_km_per_hour(flown.last_speed())}, —"
 }

@@ -76,6 +76,16 @@ pub fn Ride.reach(self) -> Int { (@heads.size - 1) * step_length }
 // The speed at which it stuck, left the slide or arrived, in tenths of a km/h.
 pub fn Ride.last_speed(self) -> Int { speed_of(@heads[@heads.size - 1]) }
 
+// Its speed at the end of a step, in tenths of a km/h, or none if it didn't get there still moving.
+pub fn Ride.speed_at(self, place: Int) -> Int? {
+  require place >= 0 and place % step_length == 0
+  claim (result is none) == (@reach() < place or @heads[place / step_length] <= 0)
+  claim if result is some(speed) { speed == speed_of(@heads[place / step_length]) }
+
+  head = try @heads.get(place / step_length)
+  if head > 0 { speed_of(head) } else { none }
+}
+
 // In tenths of a km/h. It's rounded down, so a speed that reads below the limit is below it.
 pub fn speed_of(head: Int) -> Int {
   require head >= 0

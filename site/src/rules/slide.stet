@@ -40,17 +40,20 @@ pub fn Slide.contour(self, x: F64) -> Contour { contour_of(@slopes, x) }
 
 pub fn Slide.height(self, x: F64) -> F64 { @contour(x).height }
 
-// Where the top of each hump is, in meters.
-pub fn Slide.crests(self) -> List<F64> { @ends_of_slopes(rise => rise > 0.0) }
+// Where the top of each hump is, in millimeters.
+pub fn Slide.crest_places(self) -> List<Int> { @ends_of_slopes(rise => rise > 0.0) }
+
+// The same, in meters.
+pub fn Slide.crests(self) -> List<F64> { @crest_places().map(meters) }
 
 // Where each fall levels out, in meters.
-pub fn Slide.dips(self) -> List<F64> { @ends_of_slopes(rise => rise < 0.0) }
+pub fn Slide.dips(self) -> List<F64> { @ends_of_slopes(rise => rise < 0.0).map(meters) }
 
-fn Slide.ends_of_slopes(self, is_wanted: fn(F64) -> Bool) -> List<F64> {
-  var ends = List<F64>(), panels = 0
+fn Slide.ends_of_slopes(self, is_wanted: fn(F64) -> Bool) -> List<Int> {
+  var ends = List<Int>(), panels = 0
   for slope in @slopes {
     panels += slope.panels
-    if is_wanted(slope.rise) { ends.push(meters(panels * panel_length)) }
+    if is_wanted(slope.rise) { ends.push(panels * panel_length) }
   }
 
   ends

@@ -18,6 +18,8 @@
 
 .score { display: flex; flex-wrap: wrap; justify-content: space-between; column-gap: 12px; font-weight: 700 }
 .score strong { color: var(--gold) }
+.hump-speeds span { color: var(--faint) }
+.hump-speeds b { white-space: nowrap }
 
 /* While the dummies ride, the card keeps out of their way. */
 .is-watching { gap: 8px; width: min(22rem, 100% - 2 * var(--edge)); padding: 12px 16px }

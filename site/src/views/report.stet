@@ -37,6 +37,7 @@ pub view Report() {
     }
     <Outcomes/>
     if game.verdict is some(verdict) {
+      if game.shift.is_night() { <HumpSpeeds/> }
       <p class="explanation">{wording.explanation(verdict, game.shift.is_night())}</p>
       <NextSteps verdict={verdict}/>
     }
@@ -60,6 +61,17 @@ view Outcomes() {
       </li>
     }
   </ul>
+}
+
+// The last dummy is the slowest, so any speed that it has over a hump is polish to spare.
+view HumpSpeeds() {
+  ride = game.shift.rides.last() else return
+
+  <p class="hump-speeds">
+    <span>"{ride.trousers.label} over each hump, in km/h:"</span>
+    " "
+    <b>{wording.hump_speeds(game.shift.job.slide, ride)}</b>
+  </p>
 }
 
 view NextSteps(verdict: Verdict) {

@@ -159,3 +159,17 @@ test "too slick at night doesn't say to keep the dips dull" {
   expect tab.texts(css(".explanation")) == ["Polish doesn't come off. Start over with less."]
   expect tab.stored(:local, "progress") == starred_save
 }
+
+test "a night's verdict gives the last dummy's speed over each hump, and a day's doesn't" {
+  set_time_limit(120s)
+  is_night = each(true, false)
+  tab = if is_night { start_night(:camel) } else { start_job(:camel) }
+  polish_patches(tab, :camel, [(6, 9, 1)])
+  tab.click("Whistle")
+  expect tab.count(css(".hump-speeds")) == 0
+  tab.click("Skip to the verdict")
+  expect tab.is_visible("Not shiny enough")
+  expect outcomes(tab) == ["Arrived at 15.9 km/h", "Stuck on hump 2", "Stuck on hump 2"]
+  expect tab.texts(css(".hump-speeds")).join("")
+    == if is_night { "Corduroy over each hump, in km/h: 9.2, —" } else { "" }
+}
