@@ -26,7 +26,7 @@ type Column = List<Bool>
 // Reads dark digits on a light ground, in a box whose edges are in meters.
 pub fn read_number(overview: Overview, left: F64, right: F64, top: F64, bottom: F64) -> Text {
   columns = samples(left, right).map(x => {
-    samples(bottom, top).reversed().map(y => overview.color(x, y)[1..3] < "90")
+    samples(bottom, top).reversed().map(y => overview.color_at(x, y)[1..3] < "90")
   })
 
   // A blank column comes between one digit and the next.

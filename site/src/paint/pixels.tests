@@ -47,18 +47,25 @@ pub fn plan_color(tab: BrowserTab, slide: Slide, x: F64, above: F64, right: F64 
 // A tab that shows the whole of a slide.
 pub data Overview { tab: BrowserTab, slide: Slide, screen: Screen, camera: Camera }
 
-// Enlarges the window enough to make out each bulb on the longest slide, and waits for the camera
-// to settle.
-pub fn overview_of(tab: BrowserTab, name: JobName) -> Overview {
+// Resizes the window, by default enough to make out each bulb on the longest slide, and waits for
+// the camera to settle.
+pub fn overview_of(
+  tab: BrowserTab,
+  name: JobName,
+  width: Int = 3600,
+  height: Int = 1400,
+) -> Overview {
   tab.set_frame_rate(4)
-  tab.resize(3600, 1400)
+  tab.resize(width, height)
   wait(4s)
   (slide, screen) = (Job(name).slide, screen_with_card(tab))
   Overview { tab, camera: Camera.overview(screen, slide), slide, screen }
 }
 
 // `above` is in meters from the middle of the surface.
-pub fn Overview.color(self, x: F64, above: F64) -> Text {
-  y = @camera.screen_y(@screen, @slide.height(x) + above)
-  hex_at(@tab, "The slide", @screen.width / 2.0 + (x - @camera.x) * @camera.scale, y)
+pub fn Overview.color(self, x: F64, above: F64) -> Text { @color_at(x, @slide.height(x) + above) }
+
+pub fn Overview.color_at(self, x: F64, y: F64) -> Text {
+  across = @screen.width / 2.0 + (x - @camera.x) * @camera.scale
+  hex_at(@tab, "The slide", across, @camera.screen_y(@screen, y))
 }

@@ -11,6 +11,7 @@ import ./apprentice
 import ./backdrop
 import ./chute
 import ./dummy
+import ./humps
 import ./pen { Pen, moved, twinkle }
 import ./pier
 
@@ -30,6 +31,7 @@ pub fn draw(pen: Pen, screen: Screen, camera: Camera, shift: Shift, cast: Cast, 
     (left, right) = camera.edges(screen)
     pier.draw(pen, shift.job, left, right, time)
     chute.draw(pen, shift.job, shift.surface, left, right, time)
+    humps.draw(pen, shift.job.slide)
     people(pen, shift.job.slide, cast, time)
     for spark in sparks.all {
       size = spark.size * min(spark.seconds_left * 2.5, 1.0)
