@@ -3,6 +3,7 @@ import browser
 import math { pi }
 import ../replay { Act, Pose }
 import ../rules/ride { Ride, Trousers }
+import ../rules/slide { meters }
 import ./pen { Pen, Point, cream, disc, gold, ink, line, moved, oval, plate, polygon, red, ring }
 
 const plastic = "#ffd84d"
@@ -120,9 +121,35 @@ pub fn foreman(pen: Pen, x: F64, time: F64) {
   })
 }
 
-// A pennant in the dummy's color, to plant where its ride went wrong.
-pub fn flag(pen: Pen, ride: Ride) {
-  if ride.ending == :passed { return }
-  line(pen, cream, 0.08, [(0.0, 0.3), (0.0, 1.7)])
-  polygon(pen, cloth_color(ride.trousers), [(0.0, 1.75), (0.85, 1.42), (0.0, 1.1)])
+const pennant_width = 0.85
+
+// `left` is where the pennant meets its pole.
+data Flag { trousers: Trousers, foot: Point, left: F64 }
+
+// Each flag's foot is where a ride went wrong. If its pennant would run into the next one, the pole
+// leans back up the slide, which is away from any card.
+fn plant(rides: [Ride], foot_at: fn(F64) -> Point) -> List<Flag> {
+  var flags = List<Flag>()
+  for ride in rides.filter(ride => ride.ending != :passed).sorted_by(ride => -ride.reach()) {
+    foot = foot_at(meters(ride.reach()))
+    left = if flags.last() is some(next) { min(foot.0, next.left - pennant_width) } else { foot.0 }
+    flags.push(Flag { trousers: ride.trousers, foot, left })
+  }
+
+  flags
+}
+
+// A pennant in the color of each dummy that failed. `foot_at` takes meters along the slide.
+pub fn flags(pen: Pen, rides: [Ride], foot_at: fn(F64) -> Point) {
+  planted = plant(rides, foot_at)
+  for flag in planted {
+    (x, y) = flag.foot
+    line(pen, cream, 0.08, [(x, y + 0.3), (flag.left, y + 1.1), (flag.left, y + 1.7)])
+  }
+
+  for flag in planted {
+    (x, y) = (flag.left, flag.foot.1)
+    corners = [(x, y + 1.75), (x + pennant_width, y + 1.42), (x, y + 1.1)]
+    polygon(pen, cloth_color(flag.trousers), corners)
+  }
 }

@@ -12,6 +12,9 @@ pub const width = 720.0
 pub const height = 128.0
 const margin = 24.0
 
+// Flags are drawn in meters, with this many pixels to each.
+const flag_scale = 22.0
+
 pub fn draw(pen: Pen, shift: Shift, rides: [Ride]) {
   slide = shift.job.slide
   pen.clear_rect(0, 0, width, height)
@@ -37,13 +40,13 @@ pub fn draw(pen: Pen, shift: Shift, rides: [Ride]) {
     )
   }
 
-  for ride in rides {
-    x = meters(ride.reach())
-    moved(pen, place(slide, (x, slide.height(x))), () => {
-      pen.scale(22, -22)
-      dummy.flag(pen, ride)
+  moved(pen, (0.0, 0.0), () => {
+    pen.scale(flag_scale, -flag_scale)
+    dummy.flags(pen, rides, x => {
+      (across, down) = place(slide, (x, slide.height(x)))
+      (across / flag_scale, -down / flag_scale)
     })
-  }
+  })
 
   (x, y) = place(slide, (shift.skater.x(), shift.skater.height(slide)))
   disc(pen, ink, (x, y - 12.0), 11.0)

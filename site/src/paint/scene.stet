@@ -41,11 +41,7 @@ pub fn draw(pen: Pen, screen: Screen, camera: Camera, shift: Shift, cast: Cast, 
 }
 
 fn people(pen: Pen, slide: Slide, cast: Cast, time: F64) {
-  for ride in cast.flagged {
-    x = meters(ride.reach())
-    moved(pen, (x, slide.height(x) + 0.2), () => dummy.flag(pen, ride))
-  }
-
+  dummy.flags(pen, cast.flagged, x => (x, slide.height(x) + 0.2))
   if cast.dummies.is_empty() { pier.bumpers(pen, slide) }
   dummy.foreman(pen, meters(slide.length()) + 1.9, time)
   apprentice.draw(pen, slide, cast.skater, time)
