@@ -73,3 +73,12 @@ button.panel:hover { background: #453266 }
   .sheet { gap: 8px; width: min(24rem, 100% - 2 * var(--edge)); padding: 12px 14px; font-size: 0.8rem }
   .sheet .eyebrow { font-size: 0.75rem }
 }
+
+/* Nights add lines and a button to a card, so on a phone it's packed tighter to make room. */
+@media (max-width: 600px), (max-height: 520px) {
+  .sheet.is-crowded { gap: 6px; padding: 10px 14px; font-size: 0.8rem }
+  .sheet.is-crowded h2 { font-size: 1.2rem }
+  .is-crowded .eyebrow { font-size: 0.75rem }
+  .is-crowded .actions { gap: 6px }
+  .is-crowded .actions button { padding-inline: 10px; font-size: 0.85rem }
+}

@@ -1,5 +1,5 @@
 import test_tabs { BrowserTab, role, wait }
-import ./page_helpers { gauge, hold, open_game, open_on_phone, start_game }
+import ./page_helpers { gauge, hold, open_game, open_on_phone, start_game, start_night }
 import ./rules/jobs { Job }
 import ./rules/shift { Shift }
 import ./rules/skater { Controls }
@@ -151,7 +151,7 @@ test "the controls fit on a phone, either way up" {
 
 test "pressing things at random breaks nothing" {
   set_time_limit(120s)
-  tab = start_game()
+  tab = if each(false, true) { start_night(:tiddler) } else { start_game() }
   tab.set_frame_rate(1)
   tab.run_random_steps(60)
 }

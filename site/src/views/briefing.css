@@ -36,3 +36,9 @@ header h2 { font-size: 1.2rem }
 @media (max-height: 520px) {
   h1 { margin-bottom: 2px; font-size: 1.5rem }
 }
+
+/* A player with a star has no more need of the introduction. */
+@media (max-width: 600px), (max-height: 520px) {
+  .is-crowded hgroup p { display: none }
+  .is-crowded .job { gap: 4px }
+}

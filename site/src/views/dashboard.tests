@@ -1,7 +1,7 @@
 import test_tabs { css, wait }
 import ../page_helpers {
-  gauge, open_on_phone, outcomes, pick, polish_exactly, start_game, start_night, tip_on,
-  whistle_and_skip,
+  gauge, load_save, open_on_phone, scuff_onward, starred_save, outcomes, pick, polish_exactly,
+  start_game, start_night, tip_on, whistle_and_skip,
 }
 import ../rules/helpers { chalked, chalked_and, mirrored }
 import ../rules/jobs { Job }
@@ -76,4 +76,27 @@ test "scuffing down the Tiddler at night takes the gauge from 8 to 0, and the fo
   tab.click("Pause")
   tab.click("Back to work")
   expect tip_on(tab) == "The clock waits until you move."
+}
+
+test "on a small phone, either way up, the tin's gauge and tip show whole and cover no button" {
+  set_time_limit(120s)
+  (width, height) = each((320, 568), (568, 320))
+  tab = open_on_phone(width, height)
+  load_save(tab, starred_save)
+  pick(tab, :camel)
+  tab.tap("Night shift")
+  for (left, tip) in [
+    ("14", "The clock waits until you move."),
+    ("0", "The tin's empty. Blow the whistle!"),
+  ] {
+    if left == "0" { scuff_onward(tab, 6s) }
+    expect gauge(tab, "tin") == left and tip_on(tab) == tip
+    boxes = tab.bounding_boxes(css(".tin, .tip, .plan, button"))
+    expect boxes.size == 9
+    for box in boxes {
+      expect 0.0 <= box.x and box.x + box.width <= F64(width)
+      expect 0.0 <= box.y and box.y + box.height <= F64(height)
+      expect boxes.count(other => other.overlaps(box)) == 1
+    }
+  }
 }

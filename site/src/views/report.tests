@@ -1,7 +1,7 @@
 import test_tabs { BrowserTab, css, wait }
 import ../page_helpers {
-  gauge, open_on_phone, outcomes, pick, polish_everything, polish_patches, scuff_onward, start_game,
-  start_job, start_night, starred_save, whistle_and_skip,
+  gauge, load_save, open_on_phone, outcomes, pick, polish_everything, polish_patches, scuff_onward,
+  start_game, start_job, start_night, starred_save, whistle_and_skip,
 }
 import ../rules/jobs { JobName }
 
@@ -117,11 +117,13 @@ fn tap_clear_of(tab: BrowserTab, tapped: Str, costly: [Text]) {
 
 test "in any window, tapping a button twice never costs the polish or a whistle" {
   set_time_limit(120s)
-  (width, height) = each((320, 568), (568, 260), (740, 280), (844, 340), (1280, 650))
+  (width, height) = each((320, 568), (390, 664), (568, 260), (740, 280), (844, 340), (1280, 650))
+  is_night = each(false, true)
   tab = open_on_phone(width, height)
+  if is_night { load_save(tab, starred_save) }
   for name in JobName.all {
     pick(tab, name)
-    tap_clear_of(tab, "Start the shift", ["Whistle"])
+    tap_clear_of(tab, if is_night { "Night shift" } else { "Start the shift" }, ["Whistle"])
     tap_clear_of(tab, "Pause", ["Start over", "All slides"])
     tap_clear_of(tab, "Back to work", ["Whistle"])
     tab.tap("Whistle")

@@ -1,10 +1,12 @@
 import test_tabs { BoundingBox, BrowserTab, css, wait }
 import ../camera { mat_length }
-import ../page_helpers { open_on_phone, pick }
+import ../page_helpers {
+  load_save, moons_on_tabs, open_on_phone, pick, polish_patches, starred_save, whistle_and_skip,
+}
 import ../paint/dummy { cloth_color }
 import ../paint/pixels { hex_at, screen_with_card }
 import ../replay { Run }
-import ../rules/helpers { coated }
+import ../rules/helpers { at_par, coated }
 import ../rules/jobs { Job, JobName }
 import ../rules/slide { Slide, meters }
 
@@ -85,18 +87,13 @@ fn expect_every_dummy(layout: Layout, job: Job, coats: fn(Int) -> Int) {
   }
 }
 
+const windows = [
+  (320, 568), (390, 664), (568, 320), (667, 320), (844, 340), (900, 540), (768, 950), (1280, 650),
+]
+
 test "in any window, no card hides a dummy that's riding, or any part of the whole slide" {
   set_time_limit(180s)
-  (width, height) = each(
-    (320, 568),
-    (390, 664),
-    (568, 320),
-    (667, 320),
-    (844, 340),
-    (900, 540),
-    (768, 950),
-    (1280, 650),
-  )
+  (width, height) = each(windows)
   tab = open_on_phone(width, height)
   for name in JobName.all {
     job = Job(name)
@@ -110,5 +107,58 @@ test "in any window, no card hides a dummy that's riding, or any part of the who
     tab.tap("Skip to the verdict")
     expect_the_whole_slide(layout_of(tab), job.slide)
     tab.tap("All slides")
+  }
+}
+
+// Every line and button is inside the card, with no scrolling, and the card is clear of the slide.
+fn expect_it_all_to_fit(tab: BrowserTab, slide: Slide) {
+  layout = layout_of(tab)
+  card = layout.card
+  expect card.y + card.height <= layout.screen.height
+  for box in tab.bounding_boxes(css(".sheet p, .sheet li, .sheet button, .score strong, .moon")) {
+    if box.width == 0.0 { continue }
+    expect card.x <= box.x and box.x + box.width <= card.x + card.width
+    expect card.y <= box.y and box.y + box.height <= card.y + card.height
+  }
+
+  expect not tab.overflows_horizontally(css(".sheet"))
+  expect_the_whole_slide(layout, slide)
+}
+
+test "in any window, orders that offer a night and a night's verdict fit, and hide none of the slide" {
+  set_time_limit(180s)
+  (width, height) = each(windows)
+  tab = open_on_phone(width, height)
+  load_save(tab, starred_save)
+  for name in JobName.all {
+    pick(tab, name)
+    expect_it_all_to_fit(tab, Job(name).slide)
+    tab.tap("Night shift")
+    whistle_and_skip(tab)
+    expect_it_all_to_fit(tab, Job(name).slide)
+    tab.tap("All slides")
+  }
+}
+
+test "the longest report, of par on the Leviathan, fits any window, as do its record and moon" {
+  set_time_limit(240s)
+  (tab, slide) = (open_on_phone(320, 568), Job(:leviathan).slide)
+  load_save(tab, starred_save)
+  pick(tab, :leviathan)
+  tab.tap("Night shift")
+  polish_patches(tab, :leviathan, at_par(:leviathan))
+  whistle_and_skip(tab)
+  expect tab.is_visible("28 coats used · par 28") and tab.is_visible("New record!")
+  expect tab.texts(css(".hump-speeds b")) == ["6.2, 8.0, 7.8, 9.5"]
+  for (width, height) in windows {
+    tab.resize(width, height)
+    expect_it_all_to_fit(tab, slide)
+  }
+
+  tab.tap("All slides")
+  for (width, height) in windows {
+    tab.resize(width, height)
+    expect moons_on_tabs(tab) == [6]
+    expect_it_all_to_fit(tab, slide)
   }
 }
