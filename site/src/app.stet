@@ -13,14 +13,18 @@ import ./views/help { Help }
 import ./views/report { Report }
 import ./views/stage { Stage }
 
-// The only stars that are recorded for a job are ones that a shift on that job has earned.
+// The only stars that are recorded for a job are ones that a day on that job has earned.
 claim before Progress.record(_, job, stars) {
-  any Shift.stars(shift) returned earned { shift.job.name == job and earned == stars }
+  any Shift.stars(shift) returned earned {
+    shift.job.name == job and shift.tin is none and earned == stars
+  }
 }
 
 // The only coats that are recorded for a job are ones that a night on that job has passed with.
 claim before Progress.record_night(_, job, coats) {
-  any Shift.night_score(shift) returned score { shift.job.name == job and score == some(coats) }
+  any Shift.night_score(shift) returned score {
+    shift.job.name == job and shift.tin is not none and score == some(coats)
+  }
 }
 
 // Nothing on the page asks how many coats a panel wants, on a slide that hides them.

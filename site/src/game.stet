@@ -97,13 +97,6 @@ fn pause() {
 }
 
 pub fn blow_whistle() {
-  // Nights never record stars, and days never record coats.
-  claim if old @shift.is_night() {
-    Progress.record never called
-  } else {
-    Progress.record_night never called
-  }
-
   if not @is_on_the_job { return }
   @shift.blow_whistle()
   send_dummies()
@@ -111,12 +104,11 @@ pub fn blow_whistle() {
   sound.play(:whistle)
 
   // Saving now means that leaving in the middle of the ride loses nothing.
-  (job, stars) = (@shift.job.name, @shift.stars())
+  (job, stars, score) = (@shift.job.name, @shift.stars(), @shift.night_score())
   if stars > 0 { @saved.change(it => it.record(job, stars)) }
 
   // It's compared with the newest save, which may be another tab's.
-  @is_new_record =
-    @shift.night_score() is some(coats) and @saved.change(it => it.record_night(job, coats))
+  @is_new_record = score is some(coats) and @saved.change(it => it.record_night(job, coats))
 }
 
 fn send_dummies() {
