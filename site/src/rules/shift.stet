@@ -258,6 +258,37 @@ pub fn Shift.night_score(self) -> Int? {
   if @is_night() and @verdict() == some(:approved) { @surface.total_coats() } else { none }
 }
 
+// The coats that the yellow chalk still asks for, over the whole slide. A night has no chalk, and
+// where the chalk hides its numbers, this count would give them away.
+pub fn Shift.coats_to_go(self) -> Int? {
+  spec coats = @surface.coats
+  claim (result is not none) == (@tin is none and @job.shows_coats)
+  claim if result is some(to_go) {
+    to_go == range_list(0, coats.size).sum(i => max(@job.coats_wanted(i) - coats[i], 0))
+  }
+
+  // She's never shown 0 while a panel is short, however much polish is on the others.
+  claim if result is some(to_go) {
+    (to_go == 0) == every i in 0..coats.size { coats[i] >= @job.coats_wanted(i) }
+  }
+
+  if @is_night() or not @job.shows_coats { return none }
+  var missing = 0
+  for panel, has in @surface.coats { missing += max(@job.coats_wanted(panel) - has, 0) }
+  missing
+}
+
+// Coats on panels that already have all that the chalk asks for leave the count just as it was.
+// That includes blue and unmarked panels, which ask for none.
+pub proof fn extra_coats_never_count(earlier: Shift, later: Shift) {
+  require identical(earlier.job, later.job) and earlier.tin is none and later.tin is none
+  require every i, coats in earlier.surface.coats {
+    later.surface.coats[i] == coats or earlier.job.coats_wanted(i) <= coats < later.surface.coats[i]
+  }
+
+  claim later.coats_to_go() == earlier.coats_to_go()
+}
+
 pub fn Shift.seconds_left(self) -> Int { @ticks_left.ceil_div(ticks_per_second) }
 
 pub fn Shift.coats_underfoot(self) -> Int { @surface.coats[panel_at(@skater.place)] }

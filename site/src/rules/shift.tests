@@ -1,4 +1,4 @@
-import ./helpers { after_ticks, at_par, chalked, night_with, patched, work }
+import ./helpers { after_ticks, at_par, careful_controls, chalked, night_with, patched, work }
 import ./jobs { JobName }
 
 const scuffing = Controls { is_scuffing: true }
@@ -204,4 +204,36 @@ test "a day has no tin, so all 19 of the Camel's coats go on, for stars and no s
   shift.blow_whistle()
   expect shift.surface.total_coats() == 19 and shift.tin is none
   expect shift.stars() == 3 and shift.night_score() is none
+}
+
+test "a day starts with all of its chalk's coats to go, unless the slide hides them" {
+  expect JobName.all.map(name => Shift(Job(name)).coats_to_go())
+    == [some(12), some(19), some(21), some(36), none, none]
+}
+
+test "a night has no coats to go" {
+  expect Shift.at_night(Job(each(JobName.all))).coats_to_go() is none
+}
+
+test "a coat too many doesn't make up for one that's missing, nor does one off the yellow" {
+  (patch, to_go) = each(((9, 11, 3), 6), ((1, 8, 1), 12), ((15, 22, 2), 12), ((8, 15, 1), 6))
+  var shift = Shift(Job(:tiddler))
+  work(edit shift, patched(:tiddler, [patch]))
+  expect shift.surface.coats.map(coats => Int(coats)) == patched(:tiddler, [patch])
+  expect shift.coats_to_go() == to_go
+}
+
+test "the coats to go fall by one in the very tick that a short panel gets a coat, and in no other" {
+  job = Job(each(:tiddler, :camel, :red_herring, :sea_serpent))
+  var shift = Shift(job), asked = chalked(job)
+
+  // One coat too many wherever there's room for it.
+  wanted = asked.map(coats => min(coats + 1, 3))
+  while shift.is_working {
+    polished = shift.tick(careful_controls(shift, wanted) else break)
+    if polished is some(panel) and asked[panel] > 0 { asked[panel] -= 1 }
+    expect shift.coats_to_go() == asked.sum()
+  }
+
+  expect shift.coats_to_go() == 0
 }
