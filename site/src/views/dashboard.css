@@ -5,6 +5,7 @@
 .speed { width: 2.2rem }
 .underfoot { width: 5.2rem }
 .tin { min-width: 1.8rem }
+.to-go { white-space: nowrap }
 .is-urgent dd { color: var(--coral) }
 
 .plan { flex: 0 1 362px; min-width: 0 }

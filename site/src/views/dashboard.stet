@@ -37,6 +37,12 @@ pub view Gauges() {
         <dd>{left}</dd>
       </div>
     }
+    if game.shift.coats_to_go() is some(to_go) {
+      <div class="to-go">
+        <dt>"To go"</dt>
+        <dd>{to_go}</dd>
+      </div>
+    }
   </dl>
 }
 
