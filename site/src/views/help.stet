@@ -35,6 +35,11 @@ pub view Help() {
         "Flags show where the dummies last came to grief."
       </li>
       <li>
+        <b>"The “To go” gauge"</b>
+        " counts the coats that the yellow chalk still asks for over the whole slide, "
+        "wherever the chalk gives its numbers."
+      </li>
+      <li>
         <b>"A dummy passes"</b>
         " if it reaches the end without leaving the slide, and arrives below "
         "the speed on the sign."

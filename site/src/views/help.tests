@@ -7,7 +7,7 @@ test "the instructions open from the first screen, and close again" {
   tab = open_game()
   tab.click("How to play")
   expect tab.is_visible(role(:dialog, "How to play")) and not tab.is_visible("Start over")
-  expect tab.is_visible("The night shift")
+  expect tab.is_visible("The “To go” gauge") and tab.is_visible("The night shift")
   tab.click("Got it")
   expect not tab.is_visible(role(:dialog))
 }
