@@ -6,9 +6,11 @@ import ../page_helpers {
 import ../paint/dummy { cloth_color }
 import ../paint/pixels { hex_at, screen_with_card }
 import ../replay { Run }
-import ../rules/helpers { at_par, coated }
+import ../rules/helpers { after_ticks, at_par, coated }
 import ../rules/jobs { Job, JobName }
-import ../rules/slide { Slide, meters }
+import ../rules/shift { Shift }
+import ../rules/skater { Controls }
+import ../rules/slide { Slide, meters, panel_length }
 
 with test_tabs
 
@@ -160,5 +162,82 @@ test "the longest report, of par on the Leviathan, fits any window, as do its re
     tab.resize(width, height)
     expect moons_on_tabs(tab) == [6]
     expect_it_all_to_fit(tab, slide)
+  }
+}
+
+// A window with all that lies over the picture while she works.
+data Dashboard { screen: Screen, parts: List<BoundingBox> }
+
+fn dashboard_of(tab: BrowserTab) -> Dashboard {
+  scene = tab.bounding_box(css(".scene"))
+  Dashboard {
+    screen: Screen { width: scene.width, height: scene.height },
+    parts: tab.bounding_boxes(css(".panel, button")),
+  }
+}
+
+fn on_screen(screen: Screen, camera: Camera, point: (F64, F64)) -> (F64, F64) {
+  (screen.width / 2.0 + (point.0 - camera.x) * camera.scale, camera.screen_y(screen, point.1))
+}
+
+fn Dashboard.holds(self, box: BoundingBox) -> Bool {
+  0.0 <= box.x
+    and box.x + box.width <= @screen.width
+    and 0.0 <= box.y
+    and box.y + box.height <= @screen.height
+}
+
+// She's 2.45 m tall, and reaches less than 2 m to either side. A panel's bulbs are in a rail that
+// ends 1.05 m below it.
+fn Dashboard.shows_her(self, camera: Camera, slide: Slide, skater: Skater) -> Bool {
+  start = skater.place / panel_length * panel_length
+  lowest = min(slide.height(meters(start)), slide.height(meters(start + panel_length))) - 1.05
+  (left, top) = on_screen(@screen, camera, (skater.x() - 2.0, skater.height(slide) + 2.45))
+  (right, bottom) = on_screen(@screen, camera, (skater.x() + 2.0, lowest))
+  box = BoundingBox { x: left, y: top, width: right - left, height: bottom - top }
+  @holds(box) and not @parts.any(part => part.overlaps(box))
+}
+
+// Whether the page has painted her dungarees where this camera would put them.
+fn is_painted(tab: BrowserTab, screen: Screen, camera: Camera, shift: Shift) -> Bool {
+  (skater, slide) = (shift.skater, shift.job.slide)
+  tilt = slide.contour(skater.x()).gradient.atan()
+  [0.95, 1.1, 0.8].any(up => {
+    across = tilt * 0.375
+    x = skater.x() + across * tilt.cos() - up * tilt.sin()
+    y = skater.height(slide) + across * tilt.sin() + up * tilt.cos()
+    (left, top) = on_screen(screen, camera, (x, y))
+    hex_at(tab, "The slide", left, top) == "#23c4b0"
+  })
+}
+
+test "on a small phone, she and her panel are in view from the top to the end" {
+  set_time_limit(180s)
+  (width, height) = each((568, 320), (592, 336), (320, 568))
+  (name, is_night) = each((JobName.tiddler, false), (JobName.leviathan, true))
+  tab = open_on_phone(width, height)
+  load_save(tab, starred_save)
+  pick(tab, name)
+  tab.tap(if is_night { "Night shift" } else { "Start the shift" })
+  tab.set_frame_rate(8)
+  wait(3s)
+
+  // The gauges, the plan, the tip and six buttons.
+  dashboard = dashboard_of(tab)
+  expect dashboard.parts.size == 9 and tab.bounding_box(css(".plan canvas")).width > 150.0
+  for part in dashboard.parts {
+    expect dashboard.holds(part) and dashboard.parts.count(other => other.overlaps(part)) == 1
+  }
+
+  // This shift and camera keep in step with the page's.
+  (screen, slide) = (dashboard.screen, Job(name).slide)
+  var model = Shift(Job(name)), camera = Camera.following(screen, slide, Skater {})
+  tab.key_down("right")
+  while model.skater.place < slide.length() - panel_length {
+    expect dashboard_of(tab).shows_her(camera, slide, model.skater)
+    if model.skater.posture == :upright { expect is_painted(tab, screen, camera, model) }
+    wait(125ms)
+    model = after_ticks(model, Controls { push: :onward }, 15)
+    camera.approach(Camera.following(screen, slide, model.skater), 0.125)
   }
 }
