@@ -1,7 +1,9 @@
+import random
 import test_tabs { BoundingBox, BrowserTab, css, wait }
 import ../camera { mat_length }
 import ../page_helpers {
-  load_save, moons_on_tabs, open_on_phone, pick, polish_patches, starred_save, whistle_and_skip,
+  hold, load_save, moons_on_tabs, open_game, open_on_phone, pick, polish_patches, starred_save,
+  tip_on, whistle_and_skip,
 }
 import ../paint/dummy { cloth_color }
 import ../paint/pixels { hex_at, screen_with_card }
@@ -9,7 +11,7 @@ import ../replay { Run }
 import ../rules/helpers { after_ticks, at_par, coated }
 import ../rules/jobs { Job, JobName }
 import ../rules/shift { Shift }
-import ../rules/skater { Controls }
+import ../rules/skater { Controls, Direction }
 import ../rules/slide { Slide, meters, panel_length }
 
 with test_tabs
@@ -239,5 +241,76 @@ test "on a small phone, she and her panel are in view from the top to the end" {
     wait(125ms)
     model = after_ticks(model, Controls { push: :onward }, 15)
     camera.approach(Camera.following(screen, slide, model.skater), 0.125)
+  }
+}
+
+// Where she is at each frame of some wild skating, on a slide with any number of coats.
+fn skate_at_random(slide: Slide, seed: Int) -> List<Skater> {
+  var rng = random.new(seed), skater = Skater {}, track = List<Skater>()
+  coats = rng.below(4)
+  surface = coated(slide, _ => coats)
+  for turn in 0..16 {
+    way: Direction = if rng.chance(if turn < 10 { 0.85 } else { 0.2 }) { :onward } else { :back }
+    controls = Controls { push: way, is_crouching: rng.chance(0.5) }
+    for _ in 0..20 {
+      for _ in 0..12 { skater.advance(slide, surface, controls) }
+      track.push(skater)
+    }
+  }
+
+  track
+}
+
+// The camera comes from the whole slide as work starts, and from anywhere on starting over.
+fn expect_her_in_view(dashboard: Dashboard, slide: Slide, track: [Skater]) {
+  screen = dashboard.screen
+  at_the_end = Camera.following(screen, slide, Skater { place: slide.length() - 500 })
+  for (first, frames) in [(Camera.overview(screen, slide), track.size), (at_the_end, 20)] {
+    var camera = copy first
+    for skater in track[..frames] {
+      camera.approach(Camera.following(screen, slide, skater), 0.1)
+      if skater.posture is :airborne(_, _) { continue }
+      expect dashboard.shows_her(camera, slide, skater)
+    }
+
+    // She hasn't been shrunk to a speck to get there.
+    expect camera.scale > 16.0
+  }
+}
+
+// The smallest windows, each side of every size at which the styles change, and some at random.
+fn windows_for_work() -> List<(Int, Int)> {
+  var rng = random.new(1), sizes: List<(Int, Int)> = [(320, 568), (390, 664), (567, 568)]
+  for width in [568, 600, 601, 659, 660, 1280] {
+    for height in [320, 520, 521, 568] { sizes.push((width, height)) }
+  }
+
+  for _ in 0..8 {
+    (long, short) = (rng.between(568, 1600), rng.between(320, 700))
+    sizes.extend([(long, short), (short, long)])
+  }
+
+  sizes
+}
+
+test "in any window, however she skates, nothing covers her or her panel" {
+  set_time_limit(240s)
+  tab = if each(true, false) { open_on_phone(320, 568) } else { open_game() }
+  tab.set_frame_rate(4)
+  tab.click("Start the shift")
+
+  // His longest line takes the most room.
+  tab.key_down("space")
+  hold(tab, "right", 6s)
+  hold(tab, "left", 9s)
+  expect tip_on(tab).ends_with("coats extra. Fingers crossed!")
+  slides = JobName.all.map(name => Job(name).slide)
+  for i, (width, height) in windows_for_work() {
+    tab.resize(width, height)
+    dashboard = dashboard_of(tab)
+    expect dashboard.parts.size == 9 and dashboard.parts.all(part => dashboard.holds(part))
+    for j, slide in slides {
+      expect_her_in_view(dashboard, slide, skate_at_random(slide, i * 6 + j))
+    }
   }
 }
