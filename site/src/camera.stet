@@ -113,3 +113,28 @@ pub fn Camera.approach(edit self, target: Camera, seconds: F64) {
   @y += (target.y - @y) * share
   @scale = 1.0 / ((1.0 - share) / @scale + share / target.scale)
 }
+
+// The part of the screen between the gauges and the foreman's tip, in pixels from its top.
+pub data Gap { top: F64, bottom: F64 }
+
+// How far she reaches from her slippers, and how far the steepest panel reaches below them.
+const her_reach = 2.5
+const panel_reach = 2.7
+
+// Any smaller than this, and she'd be a speck.
+const least_scale = 10.0
+
+// Moves no more than it takes to have her, and the panel under her, in the gap.
+pub fn Camera.keep_in_view(edit self, screen: Screen, gap: Gap, slide: Slide, skater: Skater) {
+  fit = (gap.bottom - gap.top) / (her_reach + panel_reach)
+  @scale = min(@scale, max(fit, least_scale))
+
+  (x, y) = (skater.x(), skater.height(slide))
+  slack = max(screen.width / 2.0 / @scale - her_reach, 0.0)
+  @x = @x.clamp(x - slack, x + slack)
+
+  // If the gap is too small for both, she comes before her panel.
+  middle = screen.height / 2.0
+  @y = min(@y, y - panel_reach + (gap.bottom - middle) / @scale)
+  @y = max(@y, y + her_reach + (gap.top - middle) / @scale)
+}

@@ -48,6 +48,11 @@
   .plan { flex-basis: 100%; order: 1 }
 }
 
+/* A small phone on its side can't spare a row for the plan, so it goes beside the gauges. */
+@media (min-width: 520px) and (max-width: 600px) and (orientation: landscape) {
+  .plan { flex: 1 1 0; order: 0 }
+}
+
 /* On a phone that's on its side, the tip goes between the thumbs. */
 @media (pointer: coarse) and (max-height: 520px) and (min-width: 660px) {
   .tip { position: absolute; bottom: 0; max-width: calc(100% - 26rem); font-size: 0.85rem }

@@ -1,7 +1,7 @@
 // The main canvas, and the loop that moves the game on and paints it.
 import browser
 import page
-import ../camera { Camera, Card, Screen }
+import ../camera { Camera, Card, Gap, Screen }
 import ../game
 import ../paint/scene { Cast }
 import ../rules/skater { Skater }
@@ -29,6 +29,9 @@ fn animate(canvas: HTMLCanvasElement) {
     game.advance(seconds)
     screen = current_screen()
     camera.approach(wanted_view(screen), seconds)
+    if current_gap() is some(gap) {
+      camera.keep_in_view(screen, gap, game.shift.job.slide, game.shift.skater)
+    }
 
     // The picture's own clock only drives decoration, so it can stand still for those who ask.
     time = if Window.matches_media("(prefers-reduced-motion: reduce)") { 0.0 } else { now / 1000.0 }
@@ -40,6 +43,13 @@ fn current_screen() -> Screen {
   (width, height) = Window.size()
   card = page.rect(".sheet").map(box => Card { left: box.x, bottom: box.y + box.height })
   Screen { width: F64(max(width, 1)), height: F64(max(height, 1)), card }
+}
+
+// This is none unless she's on the job. Between the thumbs, a long tip stands above the buttons.
+fn current_gap() -> Gap? {
+  if not game.is_on_the_job { return none }
+  (top, bottom, tip) = (try page.rect(".top"), try page.rect(".bottom"), try page.rect(".tip"))
+  Gap { top: top.y + top.height, bottom: min(bottom.y, tip.y) }
 }
 
 fn wanted_view(screen: Screen) -> Camera {

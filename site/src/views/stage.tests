@@ -168,14 +168,22 @@ test "the longest report, of par on the Leviathan, fits any window, as do its re
 }
 
 // A window with all that lies over the picture while she works.
-data Dashboard { screen: Screen, parts: List<BoundingBox> }
+data Dashboard { screen: Screen, gap: Gap, parts: List<BoundingBox> }
 
 fn dashboard_of(tab: BrowserTab) -> Dashboard {
-  scene = tab.bounding_box(css(".scene"))
+  [scene, top, bottom, tip] =
+    tab.bounding_boxes(css(".scene, .top, .bottom, .tip")) else panic("she isn't on the job")
   Dashboard {
     screen: Screen { width: scene.width, height: scene.height },
+    gap: Gap { top: top.y + top.height, bottom: min(bottom.y, tip.y) },
     parts: tab.bounding_boxes(css(".panel, button")),
   }
+}
+
+// Moves the camera on by a frame, as the page does.
+fn Dashboard.follow(self, edit camera: Camera, slide: Slide, skater: Skater, seconds: F64) {
+  camera.approach(Camera.following(@screen, slide, skater), seconds)
+  camera.keep_in_view(@screen, @gap, slide, skater)
 }
 
 fn on_screen(screen: Screen, camera: Camera, point: (F64, F64)) -> (F64, F64) {
@@ -236,12 +244,22 @@ test "on a small phone, she and her panel are in view from the top to the end" {
   var model = Shift(Job(name)), camera = Camera.following(screen, slide, Skater {})
   tab.key_down("right")
   while model.skater.place < slide.length() - panel_length {
-    expect dashboard_of(tab).shows_her(camera, slide, model.skater)
+    now = dashboard_of(tab)
+    now.follow(edit camera, slide, model.skater, 0.125)
+    expect now.shows_her(camera, slide, model.skater)
     if model.skater.posture == :upright { expect is_painted(tab, screen, camera, model) }
     wait(125ms)
     model = after_ticks(model, Controls { push: :onward }, 15)
-    camera.approach(Camera.following(screen, slide, model.skater), 0.125)
   }
+
+  // Starting over takes her back to the top, and she's in view in the very first frame.
+  dashboard_of(tab).follow(edit camera, slide, model.skater, 0.125)
+  tab.key_up("right")
+  tab.tap("Pause")
+  tab.tap("Start over")
+  dashboard.follow(edit camera, slide, Skater {}, 0.0)
+  expect dashboard.shows_her(camera, slide, Skater {})
+  expect is_painted(tab, screen, camera, Shift(Job(name)))
 }
 
 // Where she is at each frame of some wild skating, on a slide with any number of coats.
@@ -268,7 +286,7 @@ fn expect_her_in_view(dashboard: Dashboard, slide: Slide, track: [Skater]) {
   for (first, frames) in [(Camera.overview(screen, slide), track.size), (at_the_end, 20)] {
     var camera = copy first
     for skater in track[..frames] {
-      camera.approach(Camera.following(screen, slide, skater), 0.1)
+      dashboard.follow(edit camera, slide, skater, 0.1)
       if skater.posture is :airborne(_, _) { continue }
       expect dashboard.shows_her(camera, slide, skater)
     }
