@@ -60,3 +60,85 @@ test "a finger that slides off Whistle blows no whistle, with or without a thumb
   wait(500ms)
   expect tab.is_visible("Whistle") and tab.count(css(".report")) == 0
 }
+
+// When the thumb is down, as the finger taps.
+type Overlap = around_the_tap | lands_midway | lifts_midway | all_along
+
+// This goes through every screen, and presses each button that doesn't need a pass.
+const tour = [
+  "How to play", "Sound", "Got it", "The Camel 0 stars", "Start the shift", "Pause", "Sound",
+  "Back to work", "Whistle", "Skip to the verdict", "Touch it up", "Whistle", "Skip to the verdict",
+  "Start over", "Pause", "Start over", "Pause", "All slides",
+]
+
+// Which screen is showing, with its slide and whistle, and whether the sound is off.
+fn outline(tab: BrowserTab) -> (List<Text>, Text?) {
+  (tab.texts(css("h2, .eyebrow, .tools")), tab.stored(:local, "muted"))
+}
+
+// On a skating button if there's one in reach, and otherwise on the heading.
+fn rest_thumb(tab: BrowserTab, pad: Str) {
+  if tab.is_visible(role(:dialog)) {
+    tab.finger_down(css("dialog h2"), 5.0, 5.0)
+  } else if tab.is_visible(css(".pads")) {
+    hold_with_thumb(tab, pad)
+  } else {
+    tab.finger_down(css("h2"), 5.0, 5.0)
+  }
+}
+
+test "every button does what it does for a lone finger, once, whenever a thumb is down too" {
+  set_time_limit(180s)
+  lone = open_on_phone(390, 664)
+  wanted = tour.map(button => {
+    lone.tap(button)
+    outline(lone)
+  })
+
+  lone.store(:local, "muted", none)
+  lone.close()
+  (tab, overlap) = (open_on_phone(390, 664), each(Overlap.all))
+  if overlap == :all_along { rest_thumb(tab, "") }
+  for step, button in tour {
+    pad = ["Back", "Onward", "Crouch", "Scuff"][step % 4]
+    if overlap is :around_the_tap | :lifts_midway { rest_thumb(tab, pad) }
+    tab.finger_down(button, 15.0, 15.0, finger: 2)
+    if overlap == :lands_midway { rest_thumb(tab, pad) }
+    if overlap == :lifts_midway { tab.finger_up() }
+    tab.finger_up(finger: 2)
+    if overlap is :around_the_tap | :lands_midway { tab.finger_up() }
+    expect outline(tab) == wanted[step]
+  }
+}
+
+test "a thumb that rests on Whistle blows none as it lifts, once the game has been paused" {
+  set_time_limit(120s)
+  tab = start_on_phone(390, 664)
+  tab.finger_down("Whistle", 15.0, 15.0)
+  if each(true, false) {
+    tap_with_finger(tab, "Pause")
+    tap_with_finger(tab, "Back to work")
+  } else {
+    tap_with_finger(tab, "Scuff")
+    tab.press("escape")
+  }
+
+  tab.finger_up()
+  expect tab.count(css(".report")) == 0
+}
+
+test "a tap that's interrupted, or that wanders off and comes back, presses nothing" {
+  set_time_limit(120s)
+  tab = start_on_phone(390, 664)
+  hold_with_thumb(tab, "Onward")
+  tab.finger_down("Whistle", 15.0, 15.0, finger: 2)
+  if each(true, false) {
+    tab.cancel_touch()
+  } else {
+    tab.finger_move("Whistle", 15.0, 130.0, finger: 2)
+    tab.finger_move("Whistle", 15.0, 15.0, finger: 2)
+    tab.finger_up(finger: 2)
+  }
+
+  expect tab.count(css(".report")) == 0
+}
