@@ -7,6 +7,7 @@ import ./rules/jobs { Job }
 import ./rules/progress { Progress }
 import ./rules/shift { Shift }
 import ./sound
+import ./taps
 import ./views/briefing { Briefing }
 import ./views/dashboard { Coach, Gauges, Pads, Plan, Tools }
 import ./views/help { Help }
@@ -50,7 +51,7 @@ fn key_up(event: KeyEvent) {
 }
 
 view Page() {
-  <main class="dark" on.keydown={key_down(event)} on.keyup={key_up(event)}>
+  <main class="dark" on.mount={taps.listen()} on.keydown={key_down(event)} on.keyup={key_up(event)}>
     <Stage/>
     if game.is_on_the_job {
       <header class="top"><Gauges/><Plan/><Tools/></header>
