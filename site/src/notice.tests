@@ -1,5 +1,9 @@
+import json
 import test_tabs { BrowserTab, css, wait }
-import ./page_helpers { open_game, outcomes, pick, polish_patches, stars_on_tabs, whistle_and_skip }
+import ./page_helpers {
+  load_save, open_game, outcomes, pick, polish_patches, stars_on_tabs, whistle_and_skip,
+}
+import ./rules/progress { Progress }
 
 with test_tabs
 
@@ -53,4 +57,70 @@ test "once the storage is freed, a pass shows no notice, and saves the earlier s
   expect not tab.is_visible(words)
   tab.reload()
   expect stars_on_tabs(tab) == [3, 3, 0, 0, 0, 0]
+}
+
+// What a reload would find.
+fn kept(tab: BrowserTab) -> Progress {
+  json.decode<Progress>(tab.stored(:local, "progress") else "")
+}
+
+// The passes are a fair one, a better one, and that one again, which has nothing new to save unless
+// it was lost the first time.
+test "whenever the storage fills or is freed, the notice shows just if the pass wasn't saved" {
+  set_time_limit(180s)
+  is_night = each(false, true)
+  fillings = each([true, true, true], [true, true, false], [true, false, true], [false, true, true])
+  tab = open_game()
+  tab.resize(568, 320)
+  load_save(tab, `{"best":[["tiddler",1]]}`)
+  pick(tab, :tiddler)
+  tab.click(if is_night { "Night shift" } else { "Start the shift" })
+  for pass, is_full in fillings {
+    tab.set_storage_full(is_full)
+    (stars, coats) = if pass == 0 { (2, 4) } else { (3, 3) }
+    if stars == 2 {
+      whistle_and_skip(tab)
+      tab.click("Touch it up")
+    }
+
+    polish_patches(tab, :tiddler, [(6, 5 + coats, 1)])
+    whistle_and_skip(tab)
+    is_saved = if is_night {
+      kept(tab).night_record(:tiddler) == some(coats)
+    } else {
+      kept(tab).stars(:tiddler) == stars
+    }
+
+    expect tab.is_visible("Open for riders!") and (is_saved or is_full)
+    expect tab.is_visible(words) == not is_saved
+
+    // She dismisses only the first notice.
+    if pass == 0 and not is_saved { dismiss(tab) }
+    tab.click("Play again")
+  }
+}
+
+test "each switch of the sound that can't be saved shows the notice, and one that's saved doesn't" {
+  tab = open_game()
+  tab.set_storage_full(true)
+  for _ in 0..2 {
+    tab.press("m")
+    dismiss(tab)
+  }
+
+  tab.press("m")
+  tab.set_storage_full(false)
+  tab.press("m")
+  expect not tab.is_visible(words)
+}
+
+test "saving the sound doesn't take away the notice of stars that weren't saved" {
+  set_time_limit(120s)
+  tab = open_game()
+  tab.resize(568, 320)
+  tab.set_storage_full(true)
+  pass_the_tiddler(tab, "Start the shift")
+  tab.set_storage_full(false)
+  tab.press("m")
+  expect tab.stored(:local, "progress") is none and tab.is_visible(words)
 }
