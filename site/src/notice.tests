@@ -1,13 +1,15 @@
 import json
-import test_tabs { BrowserTab, css, wait }
+import test_tabs { BrowserTab, css, role }
 import ./page_helpers {
-  load_save, open_game, outcomes, pick, polish_patches, stars_on_tabs, whistle_and_skip,
+  encloses, load_save, open_game, open_on_phone, outcomes, pick, polish_patches, stars_on_tabs,
+  whistle_and_skip,
 }
 import ./rules/progress { Progress }
 
 with test_tabs
 
 const words = "Your changes couldn't be saved on this device."
+const the_notice = css("[role=alert], [role=status]", showing: words)
 
 fn pass_the_tiddler(tab: BrowserTab, shift: Str) {
   pick(tab, :tiddler)
@@ -123,4 +125,45 @@ test "saving the sound doesn't take away the notice of stars that weren't saved"
   tab.set_storage_full(false)
   tab.press("m")
   expect tab.stored(:local, "progress") is none and tab.is_visible(words)
+}
+
+// The notice is all in the window, and no button but its own is under it.
+fn expect_a_clear_notice(tab: BrowserTab) {
+  (window, notice) = (tab.bounding_box(css(".scene")), tab.bounding_box(the_notice))
+  expect encloses(window, notice) and not tab.overflows_horizontally(the_notice)
+  expect encloses(notice, tab.bounding_box("Dismiss"))
+  buttons = if tab.is_visible(role(:dialog)) { "dialog button" } else { "button" }
+  others = tab.bounding_boxes(css(buttons)).filter(box => box != tab.bounding_box("Dismiss"))
+  expect others.all(box => encloses(window, box) and not box.overlaps(notice))
+}
+
+// A finger's step fails if something else is in its way.
+fn expect_the_buttons_to_answer(tab: BrowserTab) {
+  for pad in ["Back", "Onward", "Crouch", "Scuff"] {
+    tab.finger_down(pad, 20.0, 20.0)
+    expect tab.attribute(pad, "aria-pressed") == "true"
+    tab.finger_up()
+  }
+
+  tab.tap("Pause")
+  expect tab.is_visible(role(:dialog, "Paused"))
+  tab.tap("Back to work")
+  tab.tap("Whistle")
+  expect tab.is_visible("Here they come…")
+}
+
+test "on a phone, the notice covers no button of the verdict, and doesn't stop her skating" {
+  set_time_limit(180s)
+  (width, height) = each((390, 664), (320, 568), (568, 320))
+  tab = open_on_phone(width, height)
+  tab.set_storage_full(true)
+  pass_the_tiddler(tab, "Start the shift")
+  expect_a_clear_notice(tab)
+  tab.tap("Play again")
+  expect_the_buttons_to_answer(tab)
+
+  for button in ["Skip to the verdict", "Touch it up", "Pause", "Sound"] { tab.tap(button) }
+  expect_a_clear_notice(tab)
+  tab.tap("Back to work")
+  expect_the_buttons_to_answer(tab)
 }

@@ -1,4 +1,4 @@
-import test_tabs { BrowserTab, css, open_blank_tab, open_tab, wait }
+import test_tabs { BoundingBox, BrowserTab, css, open_blank_tab, open_tab, wait }
 import ./rules/helpers { Patch, after_ticks, exact_controls, patched }
 import ./rules/jobs { Job, JobName }
 import ./rules/shift { Shift }
@@ -60,6 +60,13 @@ pub fn start_night(name: JobName, save: Str = starred_save) -> BrowserTab {
 pub fn tip_on(tab: BrowserTab) -> Text { tab.texts(css(".tip")).join("") }
 
 pub fn gauge(tab: BrowserTab, name: Str) -> Text { tab.texts(css(".{name} dd")).join("") }
+
+pub fn encloses(outer: BoundingBox, inner: BoundingBox) -> Bool {
+  outer.x <= inner.x
+    and inner.x + inner.width <= outer.x + outer.width
+    and outer.y <= inner.y
+    and inner.y + inner.height <= outer.y + outer.height
+}
 
 pub fn hold(tab: BrowserTab, key: Str, time: Duration) {
   tab.key_down(key)
