@@ -1,8 +1,8 @@
 import json
 import test_tabs { BrowserTab, css, role }
 import ./page_helpers {
-  encloses, load_save, open_game, open_on_phone, outcomes, pick, polish_patches, stars_on_tabs,
-  whistle_and_skip,
+  encloses, load_save, many_windows, open_game, open_on_phone, outcomes, pick, polish_patches,
+  starred_save, stars_on_tabs, whistle_and_skip,
 }
 import ./rules/progress { Progress }
 
@@ -127,14 +127,19 @@ test "saving the sound doesn't take away the notice of stars that weren't saved"
   expect tab.stored(:local, "progress") is none and tab.is_visible(words)
 }
 
-// The notice is all in the window, and no button but its own is under it.
-fn expect_a_clear_notice(tab: BrowserTab) {
+fn expect_a_whole_notice(tab: BrowserTab) {
   (window, notice) = (tab.bounding_box(css(".scene")), tab.bounding_box(the_notice))
   expect encloses(window, notice) and not tab.overflows_horizontally(the_notice)
   expect encloses(notice, tab.bounding_box("Dismiss"))
-  buttons = if tab.is_visible(role(:dialog)) { "dialog button" } else { "button" }
-  others = tab.bounding_boxes(css(buttons)).filter(box => box != tab.bounding_box("Dismiss"))
-  expect others.all(box => encloses(window, box) and not box.overlaps(notice))
+}
+
+// These parts are all in the window, and clear of the notice.
+fn expect_clear(tab: BrowserTab, parts: Str) {
+  (window, notice) = (tab.bounding_box(css(".scene")), tab.bounding_box(the_notice))
+  dismiss_button = tab.bounding_box("Dismiss")
+  for box in tab.bounding_boxes(css(parts)).filter(box => box != dismiss_button) {
+    expect encloses(window, box) and not box.overlaps(notice)
+  }
 }
 
 // A finger's step fails if something else is in its way.
@@ -158,12 +163,42 @@ test "on a phone, the notice covers no button of the verdict, and doesn't stop h
   tab = open_on_phone(width, height)
   tab.set_storage_full(true)
   pass_the_tiddler(tab, "Start the shift")
-  expect_a_clear_notice(tab)
+  expect_a_whole_notice(tab)
+  expect_clear(tab, "button")
   tab.tap("Play again")
   expect_the_buttons_to_answer(tab)
 
   for button in ["Skip to the verdict", "Touch it up", "Pause", "Sound"] { tab.tap(button) }
-  expect_a_clear_notice(tab)
+  expect_a_whole_notice(tab)
+  expect_clear(tab, "dialog button")
   tab.tap("Back to work")
   expect_the_buttons_to_answer(tab)
+}
+
+// The Leviathan has the tallest cards. That the notice doesn't cover her is tested in
+// views/stage.tests.
+test "in any window and on every screen, the notice shows whole and covers no button" {
+  set_time_limit(180s)
+  (route, parts): (List<Text>, Str) = each(
+    ([], ".sheet"),
+    (["How to play"], "dialog button"),
+    (["Start the shift"], "button, .gauges, .plan, .tip"),
+    (["Start the shift", "Pause"], "dialog button"),
+    (["Start the shift", "Whistle"], ".sheet"),
+    (["Start the shift", "Whistle", "Skip to the verdict"], ".sheet"),
+    (["Night shift", "Whistle", "Skip to the verdict"], ".sheet, button"),
+  )
+  tab = open_on_phone(320, 568)
+  load_save(tab, starred_save)
+  pick(tab, :leviathan)
+  for button in route { tab.tap(button) }
+  tab.set_storage_full(true)
+  tab.press("m")
+  for (width, height) in many_windows() {
+    tab.resize(width, height)
+    expect_a_whole_notice(tab)
+    expect_clear(tab, parts)
+  }
+
+  dismiss(tab)
 }

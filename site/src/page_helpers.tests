@@ -1,3 +1,4 @@
+import random
 import test_tabs { BoundingBox, BrowserTab, css, open_blank_tab, open_tab, wait }
 import ./rules/helpers { Patch, after_ticks, exact_controls, patched }
 import ./rules/jobs { Job, JobName }
@@ -20,6 +21,21 @@ pub fn open_on_phone(width: Int, height: Int) -> BrowserTab {
   tab.visit("/")
   tab.set_frame_rate(4)
   tab
+}
+
+// The smallest windows, each side of every size at which the styles change, and some at random.
+pub fn many_windows() -> List<(Int, Int)> {
+  var rng = random.new(1), sizes: List<(Int, Int)> = [(320, 568), (390, 664), (567, 568)]
+  for width in [568, 600, 601, 659, 660, 1280] {
+    for height in [320, 520, 521, 568] { sizes.push((width, height)) }
+  }
+
+  for _ in 0..8 {
+    (long, short) = (rng.between(568, 1600), rng.between(320, 700))
+    sizes.extend([(long, short), (short, long)])
+  }
+
+  sizes
 }
 
 pub fn start_game() -> BrowserTab {

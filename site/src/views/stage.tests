@@ -2,8 +2,8 @@ import random
 import test_tabs { BoundingBox, BrowserTab, css, wait }
 import ../camera { mat_length }
 import ../page_helpers {
-  hold, load_save, moons_on_tabs, open_game, open_on_phone, pick, polish_patches, starred_save,
-  tip_on, whistle_and_skip,
+  hold, load_save, many_windows, moons_on_tabs, open_game, open_on_phone, pick, polish_patches,
+  starred_save, tip_on, whistle_and_skip,
 }
 import ../paint/dummy { cloth_color }
 import ../paint/pixels { hex_at, screen_with_card }
@@ -176,7 +176,7 @@ fn dashboard_of(tab: BrowserTab) -> Dashboard {
   Dashboard {
     screen: Screen { width: scene.width, height: scene.height },
     gap: Gap { top: top.y + top.height, bottom: min(bottom.y, tip.y) },
-    parts: tab.bounding_boxes(css(".panel, button")),
+    parts: tab.bounding_boxes(css(".panel, button, [role=alert], [role=status]")),
   }
 }
 
@@ -296,21 +296,6 @@ fn expect_her_in_view(dashboard: Dashboard, slide: Slide, track: [Skater]) {
   }
 }
 
-// The smallest windows, each side of every size at which the styles change, and some at random.
-fn windows_for_work() -> List<(Int, Int)> {
-  var rng = random.new(1), sizes: List<(Int, Int)> = [(320, 568), (390, 664), (567, 568)]
-  for width in [568, 600, 601, 659, 660, 1280] {
-    for height in [320, 520, 521, 568] { sizes.push((width, height)) }
-  }
-
-  for _ in 0..8 {
-    (long, short) = (rng.between(568, 1600), rng.between(320, 700))
-    sizes.extend([(long, short), (short, long)])
-  }
-
-  sizes
-}
-
 test "in any window, however she skates, nothing covers her or her panel" {
   set_time_limit(240s)
   tab = if each(true, false) { open_on_phone(320, 568) } else { open_game() }
@@ -322,11 +307,17 @@ test "in any window, however she skates, nothing covers her or her panel" {
   hold(tab, "right", 6s)
   hold(tab, "left", 9s)
   expect tip_on(tab).ends_with("coats extra. Fingers crossed!")
+
+  // Switching the sound with the storage full brings up a notice and its button.
+  has_notice = each(false, true)
+  tab.set_storage_full(true)
+  if has_notice { tab.press("m") }
   slides = JobName.all.map(name => Job(name).slide)
-  for i, (width, height) in windows_for_work() {
+  for i, (width, height) in many_windows() {
     tab.resize(width, height)
     dashboard = dashboard_of(tab)
-    expect dashboard.parts.size == 9 and dashboard.parts.all(part => dashboard.holds(part))
+    expect dashboard.parts.size == if has_notice { 11 } else { 9 }
+    expect dashboard.parts.all(part => dashboard.holds(part))
     for j, slide in slides {
       expect_her_in_view(dashboard, slide, skate_at_random(slide, i * 6 + j))
     }
