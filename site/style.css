@@ -41,15 +41,15 @@ button.primary:hover { background: #ffe08a }
 .top { top: var(--edge); align-items: start }
 .bottom { bottom: var(--edge); flex-direction: column; align-items: center }
 
+/* A card, and the notice if there is one. The card scrolls if there isn't room for both. */
+.cards { position: fixed; inset: var(--edge); display: flex; flex-direction: column; align-items: end; gap: 8px }
+
 /* A card that sits in the sky, over the low end of the slide. */
 .sheet {
-  position: fixed;
-  top: var(--edge);
-  right: var(--edge);
   display: grid;
   gap: 14px;
-  width: min(29rem, 100% - 2 * var(--edge));
-  max-height: calc(100% - 2 * var(--edge));
+  width: min(29rem, 100%);
+  max-height: 100%;
   padding: 20px 22px;
   overflow-y: auto;
 }
@@ -70,8 +70,14 @@ button.panel:hover { background: #453266 }
 }
 
 @media (max-height: 520px) {
-  .sheet { gap: 8px; width: min(24rem, 100% - 2 * var(--edge)); padding: 12px 14px; font-size: 0.8rem }
+  .sheet { gap: 8px; width: min(24rem, 100%); padding: 12px 14px; font-size: 0.8rem }
   .sheet .eyebrow { font-size: 0.75rem }
+}
+
+/* On a phone that's on its side, the notice goes beside the card. */
+@media (max-height: 520px) and (min-width: 568px) {
+  .cards { flex-direction: row-reverse; align-items: start }
+  .sheet { flex: none }
 }
 
 /* Nights add lines and a button to a card, so on a phone it's packed tighter to make room. */

@@ -3,6 +3,7 @@ import widgets/tooltips { Tooltips }
 import ./commands
 import ./game
 import ./input { move_for }
+import ./notice { Notice }
 import ./rules/jobs { Job }
 import ./rules/progress { Progress }
 import ./rules/shift { Shift }
@@ -55,11 +56,16 @@ view Page() {
     <Stage/>
     if game.is_on_the_job {
       <header class="top"><Gauges/><Plan/><Tools/></header>
-      <footer class="bottom"><Coach/><Pads/></footer>
-    } else if game.phase == :briefing {
-      <Briefing/>
+      <footer class="bottom">
+        if not game.shows_help { <Notice/> }
+        <Coach/>
+        <Pads/>
+      </footer>
     } else {
-      <Report/>
+      <div class="cards">
+        if game.phase == :briefing { <Briefing/> } else { <Report/> }
+        if not game.shows_help { <Notice/> }
+      </div>
     }
     if game.shows_help { <Help/> }
     // A tooltip takes Escape for itself, and that key has to stop a running clock.

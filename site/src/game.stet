@@ -1,6 +1,7 @@
 // The page's state, and everything that changes it.
 import storage
 import ./input { Input, Move, Source }
+import ./notice
 import ./replay { Run }
 import ./rules/jobs { Job, JobName }
 import ./rules/progress { Progress }
@@ -16,7 +17,7 @@ const replay_pace = 1.3
 // The clock waits at `ready` until the apprentice moves, both at the start and after a pause.
 pub type Phase = briefing | ready | working | watching | judged
 
-live saved = storage.slot("progress", Progress())
+live saved = storage.slot("progress", Progress(), shows_notice: false)
 pub live progress = @saved.value
 
 pub var phase = Phase.briefing
@@ -72,12 +73,18 @@ fn begin(take fresh: Shift) {
 
   // Some browsers only allow sound if the first one comes straight from a click.
   sound.play(:tick)
-  get_ready()
+  go_to_work()
 }
 
 pub fn touch_up() {
   @shift.touch_up()
-  if @shift.is_working { get_ready() }
+  if @shift.is_working { go_to_work() }
+}
+
+// The player has seen any notice by now, and needs the room.
+fn go_to_work() {
+  notice.hide()
+  get_ready()
 }
 
 fn get_ready() {
@@ -90,7 +97,10 @@ pub fn open_help() {
   @shows_help = true
 }
 
-pub fn close_help() { @shows_help = false }
+pub fn close_help() {
+  @shows_help = false
+  if @is_on_the_job { go_to_work() }
+}
 
 fn pause() {
   if @is_on_the_job { get_ready() }
@@ -109,6 +119,7 @@ pub fn blow_whistle() {
 
   // It's compared with the newest save, which may be another tab's.
   @is_new_record = score is some(coats) and @saved.change(it => it.record_night(job, coats))
+  if stars > 0 or score is not none { notice.report(:progress, @saved.has_failed) }
 }
 
 fn send_dummies() {

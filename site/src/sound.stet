@@ -1,6 +1,7 @@
 // The game's sounds, each of which is a few notes made on the spot.
 import browser
 import storage
+import ./notice
 import ./rules/ride { Ending }
 
 pub type Cue = coat(coats: Int) | tumble | tick | whistle | ride(Ending) | fanfare
@@ -8,13 +9,16 @@ pub type Cue = coat(coats: Int) | tumble | tick | whistle | ride(Ending) | fanfa
 // A note slides from one pitch to another, in hertz.
 data Note { from: F64, to: F64, seconds: F64, delay: F64 = 0.0 }
 
-live mute_setting = storage.slot("muted", false)
+live mute_setting = storage.slot("muted", false, shows_notice: false)
 pub live is_muted = @mute_setting.value
 
 // A browser allows sound only after a click or a key press, so this is made for the first cue.
 var audio: AudioContext? = none
 
-pub fn toggle() { @mute_setting.set(not @is_muted) }
+pub fn toggle() {
+  @mute_setting.set(not @is_muted)
+  notice.report(:sound, @mute_setting.has_failed)
+}
 
 pub fn play(cue: Cue) {
   claim if old @is_muted { sound never called }

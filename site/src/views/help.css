@@ -8,4 +8,4 @@ b { color: var(--gold) }
 .help :global(dl > *) { border-color: var(--hairline) }
 
 /* The focus starts on a button. With these always in view, that doesn't scroll past the start. */
-.help-actions { position: sticky; bottom: 0; padding-block: 10px 16px; background: inherit }
+.help-foot { position: sticky; bottom: 0; display: grid; gap: 8px; padding-block: 10px 16px; background: inherit }

@@ -4,6 +4,7 @@ import widgets/dialog { Dialog }
 import widgets/shortcuts
 import ../commands
 import ../game
+import ../notice { Notice }
 import ../rules/shift { overtime_seconds }
 import ../sound
 
@@ -57,18 +58,21 @@ pub view Help() {
       </li>
     </ul>
     <shortcuts.Sheet commands={commands.all}/>
-    <div class="actions help-actions">
-      <button class="primary" autofocus on.click={game.close_help()}>
-        if game.is_on_the_job { "Back to work" } else { "Got it" }
-      </button>
-      if game.is_on_the_job {
-        <button on.click={game.start()}>"Start over"</button>
-        <button on.click={game.choose(game.shift.job.name)}>"All slides"</button>
-      }
-      <button aria-pressed={not sound.is_muted} on.click={sound.toggle()}>
-        <Icon name={if sound.is_muted { icons.volume_x } else { icons.volume_2 }}/>
-        "Sound"
-      </button>
+    <div class="help-foot">
+      <Notice/>
+      <div class="actions">
+        <button class="primary" autofocus on.click={game.close_help()}>
+          if game.is_on_the_job { "Back to work" } else { "Got it" }
+        </button>
+        if game.is_on_the_job {
+          <button on.click={game.start()}>"Start over"</button>
+          <button on.click={game.choose(game.shift.job.name)}>"All slides"</button>
+        }
+        <button aria-pressed={not sound.is_muted} on.click={sound.toggle()}>
+          <Icon name={if sound.is_muted { icons.volume_x } else { icons.volume_2 }}/>
+          "Sound"
+        </button>
+      </div>
     </div>
   </Dialog>
 }

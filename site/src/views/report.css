@@ -22,7 +22,7 @@
 .hump-speeds b { white-space: nowrap }
 
 /* While the dummies ride, the card keeps out of their way. */
-.is-watching { gap: 8px; width: min(22rem, 100% - 2 * var(--edge)); padding: 12px 16px }
+.is-watching { gap: 8px; width: min(22rem, 100%); padding: 12px 16px }
 .is-watching h2 { font-size: 1.2rem }
 
 @media (max-width: 600px), (max-height: 520px) {
