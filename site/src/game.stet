@@ -213,10 +213,11 @@ task celebrate {
   }
 }
 
-// This also lets go of the keys, since one that comes up in another window is never reported.
+// This also lets go of the keys, since one that comes up elsewhere is never reported. A page that's
+// kept for Back and Forward is hidden without losing the focus.
 task pause_on_leaving {
   loop {
-    await Window.wait_for(["blur"])
+    await Window.wait_for(["blur", "visibilitychange", "pagehide"])
     pause()
   }
 }

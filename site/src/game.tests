@@ -78,6 +78,19 @@ test "a shift doesn't outlast a reload" {
   expect gauge(tab, "underfoot") == "Dull" and gauge(tab, "clock") == "1:00"
 }
 
+test "a shift doesn't outlast Back and Forward, in a browser that loads the page afresh" {
+  tab = open_game()
+  tab.visit("/?again")
+  tab.click("Start the shift")
+  tab.key_down("space")
+  wait(1500ms)
+  tab.back()
+  tab.key_up("space")
+  tab.forward()
+  tab.click("Start the shift")
+  expect gauge(tab, "underfoot") == "Dull" and gauge(tab, "clock") == "1:00"
+}
+
 test "one damaged entry hides all the saved stars, and the next pass starts a new record" {
   tab = open_game()
   tab.store(:local, "progress", `{"best":[["camel",3],["kraken",9]]}`)
