@@ -10,6 +10,11 @@ data Tap { finger: Int, x: F64, y: F64, button: HTMLElement, is_shared: Bool = f
 
 var taps: List<Tap> = []
 
+// The tap that was last made into a click, for as long as another could double it.
+var latest: Tap? = none
+
+fn Tap.is_near(self, x: F64, y: F64) -> Bool { (x - @x).hypot(y - @y) <= slack }
+
 pub fn listen() {
   document.on_touchstart(event => put_down(event))
   document.on_touchmove(event => drop_strays(event))
@@ -42,7 +47,7 @@ fn fingers(touches: [Touch]) -> List<Int> { touches.map(touch => touch.identifie
 fn drop_strays(event: TouchEvent) {
   for touch in event.changed_touches {
     (finger, x, y) = (touch.identifier, touch.client_x, touch.client_y)
-    @taps.retain(tap => tap.finger != finger or (x - tap.x).hypot(y - tap.y) <= slack)
+    @taps.retain(tap => tap.finger != finger or tap.is_near(x, y))
   }
 }
 
@@ -56,14 +61,23 @@ fn lift(event: TouchEvent) {
 
     // This keeps it to one click in any browser that would have made its own.
     if event.cancelable { event.prevent_default() }
-    click(tap.button)
+    if not is_doubled(tap) { click(tap) }
   }
 }
 
-action click(take button: HTMLElement) {
-  overlap if running
+// As with a lone finger, a double tap doesn't press a button that its first half brought up.
+fn is_doubled(tap: Tap) -> Bool {
+  first = @latest else return false
+  first.is_near(tap.x, tap.y) and not first.button.is_same_node(tap.button)
+}
+
+action click(take tap: Tap) {
+  restart if running
 
   // A thumb that has been resting on another button doesn't press it as it lifts.
   @taps.clear()
-  await button.click()
+  @latest = tap
+  await tap.button.click()
+  await sleep(500ms)
+  @latest = none
 }

@@ -142,3 +142,20 @@ test "a tap that's interrupted, or that wanders off and comes back, presses noth
 
   expect tab.count(css(".report")) == 0
 }
+
+test "a double tap on Whistle doesn't skip the ride, though a later tap there does" {
+  set_time_limit(120s)
+  tab = start_on_phone(390, 664)
+  whistle = tab.bounding_box("Whistle")
+  hold_with_thumb(tab, "Onward")
+  tab.finger_down("Whistle", 30.0, 36.0, finger: 2)
+  tab.finger_up(finger: 2)
+  skip = tab.bounding_box("Skip to the verdict")
+  (x, y) = (whistle.x + 30.0 - skip.x, whistle.y + 36.0 - skip.y)
+  for (delay, heading) in [(250ms, "Here they come…"), (500ms, "Not shiny enough")] {
+    wait(delay)
+    tab.finger_down("Skip to the verdict", x, y, finger: 2)
+    tab.finger_up(finger: 2)
+    expect tab.texts(css("h2")) == [heading]
+  }
+}
