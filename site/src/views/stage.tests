@@ -2,8 +2,8 @@ import random
 import test_tabs { BoundingBox, BrowserTab, css, wait }
 import ../camera { mat_length }
 import ../page_helpers {
-  hold, load_save, many_windows, moons_on_tabs, open_game, open_on_phone, pick, polish_patches,
-  starred_save, tip_on, whistle_and_skip,
+  encloses, hold, load_save, many_windows, moons_on_tabs, open_game, open_on_phone, pick,
+  polish_patches, starred_save, tip_on, whistle_and_skip,
 }
 import ../paint/dummy { cloth_color }
 import ../paint/pixels { hex_at, screen_with_card }
@@ -191,10 +191,7 @@ fn on_screen(screen: Screen, camera: Camera, point: (F64, F64)) -> (F64, F64) {
 }
 
 fn Dashboard.holds(self, box: BoundingBox) -> Bool {
-  0.0 <= box.x
-    and box.x + box.width <= @screen.width
-    and 0.0 <= box.y
-    and box.y + box.height <= @screen.height
+  encloses(BoundingBox { x: 0.0, y: 0.0, width: @screen.width, height: @screen.height }, box)
 }
 
 // She's 2.45 m tall, and reaches less than 2 m to either side. A panel's bulbs are in a rail that
