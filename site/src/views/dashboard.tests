@@ -218,3 +218,40 @@ test "the slides that hide their coats have no gauge to give them away" {
   tab = start_job(each(:kraken, :leviathan))
   expect tab.texts(css(".gauges dt")) == ["Time", "km/h", "Underfoot"]
 }
+
+// test/gauge-colors.mjs checks the color that this class gives.
+fn warns(tab: BrowserTab, name: Str) -> Bool { tab.is_visible(css(".{name}.is-urgent")) }
+
+test "the clock warns from 0:10, and a touch-up's 0:30 doesn't" {
+  set_time_limit(120s)
+  tab = start_job(:camel)
+  tab.set_frame_rate(4)
+  tab.press("left")
+  wait(34500ms)
+  expect gauge(tab, "clock") == "0:11" and not warns(tab, "clock")
+  wait(1s)
+  expect gauge(tab, "clock") == "0:10" and warns(tab, "clock")
+  whistle_and_skip(tab)
+  tab.click("Touch it up")
+  expect gauge(tab, "clock") == "0:30" and not warns(tab, "clock")
+}
+
+test "the tin's gauge warns at 0, and not at 1" {
+  set_time_limit(120s)
+  (last_panel, left, is_warning) = each((7, "1", false), (8, "0", true))
+  tab = start_night(:tiddler)
+  polish_patches(tab, :tiddler, [(1, last_panel, 1)])
+  expect gauge(tab, "tin") == left and warns(tab, "tin") == is_warning
+}
+
+test "Scuff answers the left mouse button, and not the right" {
+  tab = start_game()
+  tab.right_click("Scuff")
+  wait(2s)
+  expect gauge(tab, "clock") == "1:00" and gauge(tab, "underfoot") == "Dull"
+  expect tab.attribute("Scuff", "aria-pressed") == "false"
+  expect tip_on(tab) == "The clock waits until you move."
+  tab.click("Scuff")
+  wait(200ms)
+  expect gauge(tab, "underfoot") == "Buffed"
+}
