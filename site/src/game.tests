@@ -1,8 +1,8 @@
 import test_tabs { BrowserTab, css, wait }
 import ./page_helpers {
-  early_save, gauge, moons_on_tabs, open_game, outcomes, pick, polish_everything, polish_exactly,
-  polish_from, polish_patches, start_night, polish_the_hump, stars_on_tabs, start_game, start_job,
-  whistle_and_skip,
+  early_save, gauge, load_save, moons_on_tabs, open_game, outcomes, pick, polish_everything,
+  polish_exactly, polish_from, polish_patches, start_night, polish_the_hump, stars_on_tabs,
+  start_game, start_job, whistle_and_skip,
 }
 import ./rules/helpers { chalked, night_with, patched }
 
@@ -259,4 +259,38 @@ test "with the browser's storage full, a record is still shown, with the same no
   expect score(tab) == ["8 coats used · par 4", "New record!"]
   expect tab.is_visible("Your changes couldn't be saved on this device.")
   expect tab.stored(:local, "progress") == early_save
+}
+
+test "a pass on a night's last whistle is a record, and three stars stay three" {
+  set_time_limit(120s)
+  tab = start_night(:tiddler, save: `{"best":[["tiddler",3]]}`)
+  for _ in 0..2 {
+    whistle_and_skip(tab)
+    tab.click("Touch it up")
+  }
+
+  polish_patches(tab, :tiddler, [(7, 8, 2)])
+  whistle_and_skip(tab)
+  expect tab.is_visible("Open for riders!") and tab.is_visible("The Tiddler · whistle 3 of 3")
+  expect outcomes(tab) == ["Arrived at 15.3 km/h", "Arrived at 10.4 km/h"]
+  expect score(tab) == ["4 coats used · par 4", "New record!"]
+  expect tab.texts(css(".hump-speeds b")) == ["10.6"]
+  expect tab.stored(:local, "progress") == `{"best":[["tiddler",3]],"records":[["tiddler",4]]}`
+}
+
+test "switching the sound, by M or by its button, keeps the saved stars and records" {
+  tab = open_game()
+  load_save(tab, save_with_record(4))
+  tab.press("m")
+  expect tab.stored(:local, "muted") == "true"
+  expect tab.stored(:local, "progress") == save_with_record(4)
+  tab.click("How to play")
+  tab.click("Sound")
+  expect tab.stored(:local, "muted") == "false"
+  expect tab.stored(:local, "progress") == save_with_record(4)
+
+  tab.reload()
+  expect stars_on_tabs(tab) == [3, 1, 0, 0, 0, 0] and moons_on_tabs(tab) == [1]
+  pick(tab, :tiddler)
+  expect tab.is_visible("At night: 8 coats in the tin · par 4 · record 4")
 }

@@ -202,3 +202,19 @@ test "in any window and on every screen, the notice shows whole and covers no bu
 
   dismiss(tab)
 }
+
+test "a notice that's left alone stays through the orders and the instructions, until work starts" {
+  set_time_limit(120s)
+  tab = open_game()
+  tab.resize(568, 320)
+  tab.set_storage_full(true)
+  pass_the_tiddler(tab, "Start the shift")
+  tab.click("Next slide")
+  expect tab.is_visible(words)
+  tab.click("How to play")
+  expect tab.count(css(".notice")) == 1 and tab.is_visible(css("dialog .notice", showing: words))
+  tab.click("Got it")
+  expect tab.is_visible(words) and not tab.is_visible(role(:dialog))
+  tab.click("Start the shift")
+  expect not tab.is_visible(words)
+}

@@ -126,3 +126,20 @@ test "the flags stay up at night" {
   wait(4s)
   expect scene_color(tab, 18.55, 1.64) == "#4f8cf0"
 }
+
+// The colors on a grid over the whole of a picture that's 568 by 320.
+fn sample_the_picture(tab: BrowserTab) -> List<Text> {
+  List.filled_by(71 * 40, i => hex_at(tab, "The slide", F64(i % 71 * 8), F64(i / 71 * 8)))
+}
+
+test "while the clock waits, the picture stands still just if the browser asks for reduced motion" {
+  set_time_limit(120s)
+  (tab, is_reduced) = (open_game(), each(true, false))
+  tab.resize(568, 320)
+  tab.set_reduced_motion(is_reduced)
+  tab.click("Start the shift")
+  wait(8s)  // The camera has to settle.
+  before = sample_the_picture(tab)
+  wait(3s)
+  expect (sample_the_picture(tab) == before) == is_reduced
+}

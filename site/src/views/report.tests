@@ -175,3 +175,14 @@ test "a night's verdict gives the last dummy's speed over each hump, and a day's
   expect tab.texts(css(".hump-speeds")).join("")
     == if is_night { "Corduroy over each hump, in km/h: 9.2, —" } else { "" }
 }
+
+test "a dummy that stops in the last step fails, and the slide can be touched up" {
+  set_time_limit(120s)
+  tab = start_job(:red_herring)
+  polish_patches(tab, :red_herring, [(22, 25, 2)])
+  whistle_and_skip(tab)
+  expect outcomes(tab)
+    == ["Arrived at 21.0 km/h", "Arrived at 13.2 km/h", "Stopped short of the end"]
+  expect tab.texts(css("h2")) == ["Not shiny enough"]
+  expect tab.texts(css(".actions button")) == ["Touch it up", "Start over", "All slides"]
+}
