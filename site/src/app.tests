@@ -1,5 +1,7 @@
-import test_tabs { BrowserTab, role, wait }
-import ./page_helpers { gauge, hold, open_game, open_on_phone, start_game, start_night }
+import test_tabs { role, wait }
+import ./page_helpers {
+  encloses, gauge, hold, open_game, open_on_phone, start_game, start_night, window_of,
+}
 import ./rules/jobs { Job }
 import ./rules/shift { Shift }
 import ./rules/skater { Controls }
@@ -132,21 +134,13 @@ test "a mouse button that's let go away from its pad still lets go" {
   expect tab.attribute("Crouch", "aria-pressed") == "false"
 }
 
-fn is_on_screen(tab: BrowserTab, target: Str, width: Int, height: Int) -> Bool {
-  box = tab.bounding_box(target)
-  0.0 <= box.x
-    and box.x + box.width <= F64(width)
-    and 0.0 <= box.y
-    and box.y + box.height <= F64(height)
-}
-
 test "the controls fit on a phone, either way up" {
   (width, height) = each((360, 700), (800, 370))
-  tab = open_on_phone(width, height)
-  expect ["Start the shift", "How to play"].all(label => is_on_screen(tab, label, width, height))
+  (tab, window) = (open_on_phone(width, height), window_of(width, height))
+  expect ["Start the shift", "How to play"].all(label => encloses(window, tab.bounding_box(label)))
   tab.tap("Start the shift")
   labels = ["Back", "Onward", "Crouch", "Scuff", "Whistle", "Pause"]
-  expect labels.all(label => is_on_screen(tab, label, width, height))
+  expect labels.all(label => encloses(window, tab.bounding_box(label)))
 }
 
 test "pressing things at random breaks nothing" {

@@ -77,6 +77,10 @@ pub fn tip_on(tab: BrowserTab) -> Text { tab.texts(css(".tip")).join("") }
 
 pub fn gauge(tab: BrowserTab, name: Str) -> Text { tab.texts(css(".{name} dd")).join("") }
 
+pub fn window_of(width: Int, height: Int) -> BoundingBox {
+  BoundingBox { x: 0.0, y: 0.0, width: F64(width), height: F64(height) }
+}
+
 pub fn encloses(outer: BoundingBox, inner: BoundingBox) -> Bool {
   outer.x <= inner.x
     and inner.x + inner.width <= outer.x + outer.width

@@ -1,7 +1,8 @@
 import test_tabs { BrowserTab, css, wait }
 import ../page_helpers {
-  gauge, load_save, open_on_phone, scuff_onward, starred_save, outcomes, pick, polish_exactly,
-  polish_from, polish_patches, start_game, start_job, start_night, tip_on, whistle_and_skip,
+  encloses, gauge, load_save, open_on_phone, outcomes, pick, polish_exactly, polish_from,
+  polish_patches, scuff_onward, starred_save, start_game, start_job, start_night, tip_on,
+  whistle_and_skip, window_of,
 }
 import ../rules/helpers { after_ticks, chalked, chalked_and, mirrored, patched, work }
 import ../rules/jobs { Job }
@@ -42,8 +43,7 @@ test "on a small phone, either way up, his count of extra coats shows whole and 
     wait(250ms)
     expect tip_on(tab) == "That's all the chalk, and 20 coats extra. Fingers crossed!"
     tip = tab.bounding_box(css(".tip"))
-    expect 0.0 <= tip.x and tip.x + tip.width <= F64(width)
-    expect 0.0 <= tip.y and tip.y + tip.height <= F64(height)
+    expect encloses(window_of(width, height), tip)
     expect not tab.overflows_horizontally(css(".tip"))
     buttons = tab.bounding_boxes(css("button"))
     expect buttons.size == 6 and not buttons.any(button => button.overlaps(tip))
@@ -85,8 +85,7 @@ fn expect_no_overlaps(tab: BrowserTab, part: Str, width: Int, height: Int) {
   boxes = tab.bounding_boxes(css("{part}, .tip, .plan, button"))
   expect boxes.size == 9
   for box in boxes {
-    expect 0.0 <= box.x and box.x + box.width <= F64(width)
-    expect 0.0 <= box.y and box.y + box.height <= F64(height)
+    expect encloses(window_of(width, height), box)
     expect boxes.count(other => other.overlaps(box)) == 1
   }
 }

@@ -1,5 +1,5 @@
 import test_tabs { css, role, wait }
-import ../page_helpers { gauge, open_game, open_on_phone, start_game, start_night }
+import ../page_helpers { encloses, gauge, open_game, open_on_phone, start_game, start_night }
 
 with test_tabs
 
@@ -20,9 +20,7 @@ test "in any window, the instructions open at their start, with every button in 
   tab.tap(opener)
   wait(500ms)
   dialog = tab.bounding_box(role(:dialog))
-  for box in tab.bounding_boxes(css("dialog h2, dialog button")) {
-    expect dialog.y <= box.y and box.y + box.height <= dialog.y + dialog.height
-  }
+  for box in tab.bounding_boxes(css("dialog h2, dialog button")) { expect encloses(dialog, box) }
 }
 
 test "a pause stops the clock and lets go of the keys, until she moves again" {

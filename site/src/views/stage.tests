@@ -117,12 +117,9 @@ test "in any window, no card hides a dummy that's riding, or any part of the who
 // Every line and button is inside the card, with no scrolling, and the card is clear of the slide.
 fn expect_it_all_to_fit(tab: BrowserTab, slide: Slide) {
   layout = layout_of(tab)
-  card = layout.card
-  expect card.y + card.height <= layout.screen.height
+  expect encloses(tab.bounding_box(css(".scene")), layout.card)
   for box in tab.bounding_boxes(css(".sheet p, .sheet li, .sheet button, .score strong, .moon")) {
-    if box.width == 0.0 { continue }
-    expect card.x <= box.x and box.x + box.width <= card.x + card.width
-    expect card.y <= box.y and box.y + box.height <= card.y + card.height
+    if box.width > 0.0 { expect encloses(layout.card, box) }
   }
 
   expect not tab.overflows_horizontally(css(".sheet"))
