@@ -1,24 +1,22 @@
 import test_tabs { BrowserTab, wait }
 import ../page_helpers { start_job, start_night }
-import ../rules/jobs { JobName }
+import ../rules/jobs { Job, JobName }
 import ./pen { chalk_blue, gold }
-import ./pixels { chalk_on, hex_at, middle_of }
+import ./pixels { chalk_on, plan_chalk_color }
 
 with test_tabs
 
 // The color under each panel of the plan.
-fn stripe_on(tab: BrowserTab, panel_count: Int) -> List<Text> {
+fn stripe_on(tab: BrowserTab, name: JobName) -> List<Text> {
   wait(200ms)
-  List.filled_by(panel_count, panel => {
-    across = 24.0 + 672.0 * middle_of(panel) / (1.5 * F64(panel_count))
-    hex_at(tab, "Plan of the whole slide", across / 2.0, 58.0)
-  })
+  slide = Job(name).slide
+  List.filled_by(slide.panel_count, panel => plan_chalk_color(tab, slide, panel))
 }
 
 test "every plan shows where the chalk is, but not how many coats it wants" {
   name = each(JobName.all)
   chalk = chalk_on(name)
-  shown = stripe_on(start_job(name), chalk.size)
+  shown = stripe_on(start_job(name), name)
   expect shown == List.filled_by(chalk.size, panel => Text(match chalk[panel] {
     '.' => "#000000"
     '=' => chalk_blue
@@ -28,5 +26,5 @@ test "every plan shows where the chalk is, but not how many coats it wants" {
 
 test "at night no plan shows any chalk" {
   name = each(JobName.all)
-  expect stripe_on(start_night(name), chalk_on(name).size).all(color => color == "#000000")
+  expect stripe_on(start_night(name), name).all(color => color == "#000000")
 }

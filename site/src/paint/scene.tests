@@ -3,18 +3,11 @@ import ../page_helpers {
   hold, open_game, polish_the_hump, start_game, start_night, whistle_and_skip,
 }
 import ../rules/jobs { Job }
-import ./pixels { coats_colored, hex_at, middle_of, plan_color, screen_with_card }
+import ./pixels {
+  coats_colored, current_overview, hex_at, middle_of, plan_chalk_color, plan_color, scene_color,
+}
 
 with test_tabs
-
-// The color at a place on the first slide, once the camera has pulled back to show all of it.
-// `above` is in meters from the middle of the surface.
-fn scene_color(tab: BrowserTab, x: F64, above: F64) -> Text {
-  (screen, slide) = (screen_with_card(tab), Job(:tiddler).slide)
-  camera = Camera.overview(screen, slide)
-  y = camera.screen_y(screen, slide.height(x) + above)
-  hex_at(tab, "The slide", 450.0 + (x - camera.x) * camera.scale, y)
-}
 
 // The coats that `polish_the_hump` leaves on each panel.
 const polished = "0000000011122210000000"
@@ -31,25 +24,23 @@ test "the slide lights a bulb for each coat, and a dummy that passed sits on the
   polish_the_hump(tab)
   whistle_and_skip(tab)
   wait(4s)
+  overview = current_overview(tab, :tiddler)
   lit = List.filled_by(22, panel => {
-    [-0.4, 0.0, 0.4].count(bulb => scene_color(tab, middle_of(panel) + bulb, -0.77) == "#fff6c2")
+    [-0.4, 0.0, 0.4].count(bulb => overview.color(middle_of(panel) + bulb, -0.77) == "#fff6c2")
   })
 
   expect lit.map(count => "{count}").join("") == polished
-  expect [5, 9, 12].map(panel => scene_color(tab, middle_of(panel), -0.33))
+  expect [5, 9, 12].map(panel => overview.color(middle_of(panel), -0.33))
     == ["#8b6f6b", "#d1833f", "#ffc23d"]
 
   // Denim has passed, and sits 4.8 m along the mat with its knee just beyond.
-  expect scene_color(tab, 38.15, 0.33) == "#4f8cf0"
+  expect overview.color(38.15, 0.33) == "#4f8cf0"
 }
 
 test "the plan shows the chalk, and a flag where denim stuck" {
   tab = start_game()
   wait(500ms)
-  chalk = [5, 10, 15, 19].map(panel => {
-    hex_at(tab, "Plan of the whole slide", (24.0 + 672.0 * middle_of(panel) / 33.0) / 2.0, 58.0)
-  })
-
+  chalk = [5, 10, 15, 19].map(panel => plan_chalk_color(tab, Job(:tiddler).slide, panel))
   expect chalk == ["#9fdcff", "#ffd257", "#000000", "#9fdcff"]
   expect plan_color(tab, Job(:tiddler).slide, 18.3, 31.0) == "#4f8cf0"
 }
@@ -57,10 +48,11 @@ test "the plan shows the chalk, and a flag where denim stuck" {
 test "a ring goes round each bulb that the chalk asks for" {
   tab = open_game()
   wait(3s)  // The camera has to settle after the window is resized.
+  overview = current_overview(tab, :tiddler)
 
   // A ring is only a pixel wide, so this looks for its green, which the red around it lacks.
   has_ring = [-0.4, 0.0, 0.4].map(bulb => [0.11, 0.135, 0.16].any(radius => {
-    green = scene_color(tab, middle_of(11) + bulb, radius - 0.77)[3..5]
+    green = overview.color(middle_of(11) + bulb, radius - 0.77)[3..5]
     green > "78"
   }))
 
@@ -70,9 +62,10 @@ test "a ring goes round each bulb that the chalk asks for" {
 test "on the first screen, a flag goes up where denim sticks on the untouched hump" {
   tab = open_game()
   wait(3s)
-  expect scene_color(tab, 18.55, 1.64) != "#4f8cf0"
+  overview = current_overview(tab, :tiddler)
+  expect overview.color(18.55, 1.64) != "#4f8cf0"
   wait(5s)
-  expect scene_color(tab, 18.55, 1.64) == "#4f8cf0"
+  expect overview.color(18.55, 1.64) == "#4f8cf0"
 }
 
 test "her slippers are drawn where she stands, on the slide and on the plan" {
@@ -80,9 +73,7 @@ test "her slippers are drawn where she stands, on the slide and on the plan" {
   wait(4s)
   (screen, slide) = (Screen { width: 900.0, height: 600.0 }, Job(:tiddler).slide)
   camera = Camera.following(screen, slide, Skater {})
-  (x, y) =
-    (450.0 + (0.72 - camera.x) * camera.scale, camera.screen_y(screen, slide.height(0.45) + 0.1))
-  expect hex_at(tab, "The slide", x, y) == "#ff8fc7"
+  expect scene_color(tab, screen, camera, (0.72, slide.height(0.45) + 0.1)) == "#ff8fc7"
   expect plan_color(tab, Job(:tiddler).slide, 0.45, 12.0) == "#ff8fc7"
   hold(tab, "right", 1s)
   expect plan_color(tab, Job(:tiddler).slide, 0.45, 12.0) != "#ff8fc7"
@@ -94,8 +85,7 @@ test "the flags stay up while she works" {
   wait(4s)
   (screen, slide) = (Screen { width: 1400.0, height: 420.0 }, Job(:tiddler).slide)
   camera = Camera.following(screen, slide, Skater {})
-  y = camera.screen_y(screen, slide.height(18.0) + 1.62)
-  expect hex_at(tab, "The slide", 700.0 + (18.3 - camera.x) * camera.scale, y) == "#4f8cf0"
+  expect scene_color(tab, screen, camera, (18.3, slide.height(18.0) + 1.62)) == "#4f8cf0"
 }
 
 // Down the right of the picture, from the top of the sky to just over the far shore.
@@ -124,7 +114,7 @@ test "the flags stay up at night" {
   expect plan_color(tab, Job(:tiddler).slide, 18.3, 31.0) == "#4f8cf0"
   whistle_and_skip(tab)
   wait(4s)
-  expect scene_color(tab, 18.55, 1.64) == "#4f8cf0"
+  expect current_overview(tab, :tiddler).color(18.55, 1.64) == "#4f8cf0"
 }
 
 // The colors on a grid over the whole of a picture that's 568 by 320.

@@ -6,7 +6,7 @@ import ../page_helpers {
   polish_patches, starred_save, tip_on, whistle_and_skip,
 }
 import ../paint/dummy { cloth_color }
-import ../paint/pixels { hex_at, screen_with_card }
+import ../paint/pixels { hex_at, pixel_of, scene_color, screen_with_card }
 import ../replay { Run }
 import ../rules/helpers { after_ticks, at_par, coated }
 import ../rules/jobs { Job, JobName }
@@ -52,8 +52,7 @@ fn layout_of(tab: BrowserTab) -> Layout {
 }
 
 fn Layout.shows(self, camera: Camera, point: (F64, F64)) -> Bool {
-  x = @screen.width / 2.0 + (point.0 - camera.x) * camera.scale
-  y = camera.screen_y(@screen, point.1)
+  (x, y) = pixel_of(@screen, camera, point)
   0.0 <= x <= @screen.width
     and 0.0 <= y <= @screen.height
     and not @card.overlaps(BoundingBox { x, y, width: 1.0, height: 1.0 })
@@ -183,10 +182,6 @@ fn Dashboard.follow(self, edit camera: Camera, slide: Slide, skater: Skater, sec
   camera.keep_in_view(@screen, @gap, slide, skater)
 }
 
-fn on_screen(screen: Screen, camera: Camera, point: (F64, F64)) -> (F64, F64) {
-  (screen.width / 2.0 + (point.0 - camera.x) * camera.scale, camera.screen_y(screen, point.1))
-}
-
 fn Dashboard.holds(self, box: BoundingBox) -> Bool {
   encloses(BoundingBox { x: 0.0, y: 0.0, width: @screen.width, height: @screen.height }, box)
 }
@@ -196,8 +191,8 @@ fn Dashboard.holds(self, box: BoundingBox) -> Bool {
 fn Dashboard.shows_her(self, camera: Camera, slide: Slide, skater: Skater) -> Bool {
   start = skater.place / panel_length * panel_length
   lowest = min(slide.height(meters(start)), slide.height(meters(start + panel_length))) - 1.05
-  (left, top) = on_screen(@screen, camera, (skater.x() - 2.0, skater.height(slide) + 2.45))
-  (right, bottom) = on_screen(@screen, camera, (skater.x() + 2.0, lowest))
+  (left, top) = pixel_of(@screen, camera, (skater.x() - 2.0, skater.height(slide) + 2.45))
+  (right, bottom) = pixel_of(@screen, camera, (skater.x() + 2.0, lowest))
   box = BoundingBox { x: left, y: top, width: right - left, height: bottom - top }
   @holds(box) and not @parts.any(part => part.overlaps(box))
 }
@@ -210,8 +205,7 @@ fn is_painted(tab: BrowserTab, screen: Screen, camera: Camera, shift: Shift) -> 
     across = tilt * 0.375
     x = skater.x() + across * tilt.cos() - up * tilt.sin()
     y = skater.height(slide) + across * tilt.sin() + up * tilt.cos()
-    (left, top) = on_screen(screen, camera, (x, y))
-    hex_at(tab, "The slide", left, top) == "#23c4b0"
+    scene_color(tab, screen, camera, (x, y)) == "#23c4b0"
   })
 }
 
