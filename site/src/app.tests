@@ -2,6 +2,7 @@ import test_tabs { role, wait }
 import ./page_helpers {
   encloses, gauge, hold, open_game, open_on_phone, start_game, start_night, window_of,
 }
+import ./rules/helpers { after_ticks }
 import ./rules/jobs { Job }
 import ./rules/shift { Shift }
 import ./rules/skater { Controls }
@@ -48,8 +49,7 @@ test "she skates by the arrows or the letters, and is faster in a crouch" {
 }
 
 test "the gauge gives her speed in km/h" {
-  var shift = Shift(Job(:tiddler))
-  for _ in 0..240 { _ = shift.tick(Controls { push: :onward }) }
+  shift = after_ticks(Shift(Job(:tiddler)), Controls { push: :onward }, 240)
   tab = start_game()
   hold(tab, "right", 2s)
   shown = gauge(tab, "speed").to_float() else panic("no speed shows")
@@ -67,11 +67,8 @@ test "she skates back by the arrow, the letter or the button, and the gauge has 
   }
 
   expect tab.attribute("Back", "aria-pressed") == "true"
-  var shift = Shift(Job(:tiddler))
-  for tick in 0..360 {
-    _ = shift.tick(Controls { push: if tick < 120 { :onward } else { :back } })
-  }
-
+  pushed_off = after_ticks(Shift(Job(:tiddler)), Controls { push: :onward }, 120)
+  shift = after_ticks(pushed_off, Controls { push: :back }, 240)
   wait(2s)
   shown = gauge(tab, "speed").to_float() else panic("no speed shows")
   expect shift.skater.speed < -2.0 and shown.is_near(shift.skater.speed * -3.6, 2.0)

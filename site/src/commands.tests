@@ -1,5 +1,5 @@
 import test_tabs { BrowserTab, css, role, wait }
-import ./page_helpers { gauge, open_game, start_game }
+import ./page_helpers { gauge, open_game, outline, start_game }
 
 with test_tabs
 
@@ -73,11 +73,6 @@ test "holding Esc leaves the game paused" {
   expect tab.is_visible(role(:dialog, "Paused"))
 }
 
-// Which screen is showing, and whether the sound is off.
-fn outline(tab: BrowserTab) -> (List<Text>, Text?) {
-  (tab.texts(css("h2, .tools")), tab.stored(:local, "muted"))
-}
-
 test "on every screen, a key's repeats do nothing that its press didn't" {
   set_time_limit(120s)
   tab = open_at(each(Scene.all))
@@ -116,15 +111,15 @@ test "Space presses the pause screen's button" {
 
 test "on every screen that isn't for skating, Space and Enter both press the focused button" {
   set_time_limit(120s)
-  (scene, button) = each(
-    (Scene.briefing, "Start the shift"),
-    (Scene.instructions, "Got it"),
-    (Scene.paused, "Sound"),
-    (Scene.rides, "Skip to the verdict"),
-    (Scene.verdict, "Touch it up"),
+  (scene, button, shown): (Scene, Str, List<Text>) = each(
+    (:briefing, "Start the shift", ["Whistle"]),
+    (:instructions, "Got it", ["The Tiddler", "60 seconds · arrive below 18 km/h"]),
+    (:paused, "Sound", ["Whistle", "Paused"]),
+    (:rides, "Skip to the verdict", ["The Tiddler · whistle 1 of 3", "Not shiny enough"]),
+    (:verdict, "Touch it up", ["Whistle"]),
   )
   tab = open_at(scene)
   before = outline(tab)
   tab.press_in(button, each("space", "enter"))
-  expect outline(tab) != before
+  expect outline(tab) != before and outline(tab).0 == shown
 }

@@ -77,6 +77,11 @@ pub fn tip_on(tab: BrowserTab) -> Text { tab.texts(css(".tip")).join("") }
 
 pub fn gauge(tab: BrowserTab, name: Str) -> Text { tab.texts(css(".{name} dd")).join("") }
 
+// Which screen is showing, with its slide and whistle, and whether the sound is off.
+pub fn outline(tab: BrowserTab) -> (List<Text>, Text?) {
+  (tab.texts(css("h2, .eyebrow, .tools")), tab.stored(:local, "muted"))
+}
+
 pub fn window_of(width: Int, height: Int) -> BoundingBox {
   BoundingBox { x: 0.0, y: 0.0, width: F64(width), height: F64(height) }
 }

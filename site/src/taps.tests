@@ -1,5 +1,5 @@
 import test_tabs { BrowserTab, css, role, wait }
-import ./page_helpers { gauge, open_on_phone, tip_on }
+import ./page_helpers { gauge, open_on_phone, outline, tip_on }
 
 with test_tabs
 
@@ -70,11 +70,6 @@ const tour = [
   "Back to work", "Whistle", "Skip to the verdict", "Touch it up", "Whistle", "Skip to the verdict",
   "Start over", "Pause", "Start over", "Pause", "All slides",
 ]
-
-// Which screen is showing, with its slide and whistle, and whether the sound is off.
-fn outline(tab: BrowserTab) -> (List<Text>, Text?) {
-  (tab.texts(css("h2, .eyebrow, .tools")), tab.stored(:local, "muted"))
-}
 
 // On a skating button if there's one in reach, and otherwise on the heading.
 fn rest_thumb(tab: BrowserTab, pad: Str) {

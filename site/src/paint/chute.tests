@@ -1,6 +1,7 @@
 import test_tabs
 import test_tabs { wait }
 import ../page_helpers { hold, open_game, pick, start_job, start_night, whistle_and_skip }
+import ../rules/helpers { after_ticks }
 import ../rules/jobs { JobName }
 import ../rules/shift { Shift }
 import ../rules/skater { Controls, Direction }
@@ -75,7 +76,7 @@ test "on every slide, the plan, the boards and the bulbs show the polish that th
   tab.set_frame_rate(4)
   tab.key_down("space")
   for (push, seconds) in shuttle {
-    for _ in 0..seconds * 120 { _ = shift.tick(Controls { push, is_scuffing: true }) }
+    shift = after_ticks(shift, Controls { push, is_scuffing: true }, seconds * 120)
     hold(tab, if push == :onward { "right" } else { "left" }, 1s * seconds)
   }
 

@@ -3,15 +3,11 @@ import ./jobs { JobName }
 
 const scuffing = Controls { is_scuffing: true }
 
-fn hold(edit shift: Shift, controls: Controls, ticks: Int) {
-  for _ in 0..ticks { _ = shift.tick(controls) }
-}
-
 test "a panel gets one coat a pass, however long or often she scuffs it" {
   var shift = Shift(Job(:tiddler))
   for _ in 0..3 {
-    hold(edit shift, scuffing, 30)
-    hold(edit shift, Controls {}, 5)
+    shift = after_ticks(shift, scuffing, 30)
+    shift = after_ticks(shift, Controls {}, 5)
   }
 
   expect shift.surface.coats == [1] + List.filled(21, 0)
@@ -33,9 +29,9 @@ test "every job can be done by the controls, in two thirds of its time" {
 
 test "the whistle blows by itself when the time is up, and just once" {
   var shift = Shift(Job(:tiddler))
-  hold(edit shift, Controls {}, 60 * ticks_per_second - 1)
+  shift = after_ticks(shift, Controls {}, 60 * ticks_per_second - 1)
   expect shift.verdict() is none and shift.seconds_left() == 1
-  hold(edit shift, Controls {}, 50)
+  shift = after_ticks(shift, Controls {}, 50)
   shift.blow_whistle()
   expect shift.verdict() == some(:needs_shine)
   expect shift.whistles_blown == 1 and shift.seconds_left() == 0
@@ -93,7 +89,7 @@ test "one dummy flying off ruins a slide on any whistle, even if another stuck" 
 test "a touch-up puts her back at the top, standing still, with her polish" {
   var shift = Shift(Job(:tiddler))
   _ = shift.tick(scuffing)
-  hold(edit shift, Controls { push: :onward, is_crouching: true }, 150)
+  shift = after_ticks(shift, Controls { push: :onward, is_crouching: true }, 150)
   expect shift.skater.place > 3000 and shift.skater.speed > 3.0
   shift.blow_whistle()
   shift.touch_up()
@@ -103,17 +99,17 @@ test "a touch-up puts her back at the top, standing still, with her polish" {
 
 test "a touch-up begins a new pass, even on the panel that she had just polished" {
   var shift = Shift(Job(:tiddler))
-  hold(edit shift, scuffing, 5)
+  shift = after_ticks(shift, scuffing, 5)
   shift.blow_whistle()
   shift.touch_up()
-  hold(edit shift, scuffing, 5)
+  shift = after_ticks(shift, scuffing, 5)
   expect shift.surface.coats == [2] + List.filled(21, 0)
 }
 
 test "a coat on the very last tick is there for the dummies" {
   var shift = Shift(Job(:tiddler))
   untouched = shift.job.send_dummies(shift.surface)
-  hold(edit shift, Controls {}, 60 * ticks_per_second - 1)
+  shift = after_ticks(shift, Controls {}, 60 * ticks_per_second - 1)
   expect shift.tick(scuffing) == some(0) and not shift.is_working
   expect shift.rides[0].heads[1] > untouched[0].heads[1]
 }
@@ -137,7 +133,7 @@ test "scuffing all the way down at night coats the first eight panels, and empti
 test "scuffing a mirror, or a panel that has had its coat for this pass, takes nothing from the tin" {
   var shift = Shift.at_night(Job(:tiddler))
   for left in [7, 6, 5, 5] {
-    hold(edit shift, scuffing, 30)
+    shift = after_ticks(shift, scuffing, 30)
     expect shift.tin == left
     while shift.skater.place < 1600 { _ = shift.tick(Controls { push: :onward }) }
     while shift.skater.place > 600 { _ = shift.tick(Controls { push: :back }) }
