@@ -7,7 +7,7 @@ import ./rules/skater { Controls, Direction }
 // The tips that are given while just these coats are put on, in the order that each first comes up.
 fn tips_heard(take shift: Shift, wanted: [Int]) -> List<Tip> {
   var heard = List<Tip>()
-  while shift.is_working {
+  while shift.awaits_whistle {
     _ = shift.tick(exact_controls(shift, wanted, 1) else break)
     if not heard.has(tip_for(shift)) { heard.push(tip_for(shift)) }
   }
@@ -72,7 +72,7 @@ test "an extra coat on one panel doesn't make up for one that's missing from ano
 test "a player who only pushes is told to crouch once the slide is too shiny to climb" {
   var shift = Shift(Job(:camel))
   wanted = List.filled_by(35, panel => if 3 <= panel < 14 { 3 } else { 0 })
-  while shift.is_working and tip_for(shift) != :crouch {
+  while shift.awaits_whistle and tip_for(shift) != :crouch {
     controls = careful_controls(shift, wanted) else break
     _ = shift.tick(Controls { ..controls, is_crouching: false })
   }
@@ -90,7 +90,7 @@ test "at night, he says where a coat does most in place of every tip about the c
 test "at night he still says to crouch, until the tin is empty" {
   var shift = Shift.at_night(Job(:leviathan)), heard = List<Tip>()
   wanted = patched(:leviathan, [(4, 14, 3), (15, 15, 1)])
-  while shift.is_working and tip_for(shift) != :tin_empty {
+  while shift.awaits_whistle and tip_for(shift) != :tin_empty {
     controls = careful_controls(shift, wanted) else break
     _ = shift.tick(Controls {
       ..controls,

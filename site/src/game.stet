@@ -46,8 +46,8 @@ pub live have_ended = @runs.map(run => run.has_ended(@replay_time))
 pub live verdict = if @phase == :judged { @shift.verdict() } else { none }
 
 // However the whistle was blown, the page has moved on to the rides that the shift was judged by.
-tested claim @shift.is_working == (@phase is :briefing | :ready | :working)
-tested claim if not @shift.is_working { @latest_rides == @shift.rides }
+tested claim @shift.awaits_whistle == (@phase is :briefing | :ready | :working)
+tested claim if not @shift.awaits_whistle { @latest_rides == @shift.rides }
 
 // The orders are always the day's.
 pub fn choose(name: JobName) {
@@ -78,7 +78,7 @@ fn begin(take fresh: Shift) {
 
 pub fn touch_up() {
   @shift.touch_up()
-  if @shift.is_working { go_to_work() }
+  if @shift.awaits_whistle { go_to_work() }
 }
 
 // The player has seen any notice by now, and needs the room.
@@ -128,7 +128,7 @@ fn send_dummies() {
 }
 
 fn runs_on(shift: Shift) -> List<Run> {
-  rides = if shift.is_working { shift.job.send_dummies(shift.surface) } else { shift.rides }
+  rides = if shift.awaits_whistle { shift.job.send_dummies(shift.surface) } else { shift.rides }
   List.filled_by(rides.size, order => Run(shift.job.slide, rides[order], order))
 }
 
@@ -179,7 +179,7 @@ fn work(seconds: F64) {
     tick()
   }
 
-  if not @shift.is_working { blow_whistle() }
+  if not @shift.awaits_whistle { blow_whistle() }
 }
 
 fn tick() {

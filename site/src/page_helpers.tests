@@ -157,7 +157,7 @@ pub fn polish_from(tab: BrowserTab, take model: Shift, wanted: [Int]) {
   var held = List<Text>()
   tab.set_frame_rate(8)
   wait(1s)
-  while model.is_working {
+  while model.awaits_whistle {
     controls = exact_controls(model, wanted, ticks_per_frame) else break
     keys = keys_for(controls)
     for key in held.filter(key => not keys.has(key)) { tab.key_up(key) }

@@ -85,12 +85,12 @@ pub table at_par(name: JobName) -> List<Patch> {
 pub fn night_with(name: JobName, patches: [Patch]) -> Shift {
   var shift = Shift.at_night(Job(name))
   work(edit shift, patched(name, patches))
-  expect shift.is_working
+  expect shift.awaits_whistle
   expect shift.surface.coats.map(coats => Int(coats)) == patched(name, patches)
   shift.blow_whistle()
   shift
 }
 
 pub fn work(edit shift: Shift, wanted: [Int]) {
-  while shift.is_working { _ = shift.tick(careful_controls(shift, wanted) else return) }
+  while shift.awaits_whistle { _ = shift.tick(careful_controls(shift, wanted) else return) }
 }

@@ -15,27 +15,28 @@ pub type Stars = Int where 0 <= it <= 3
 // How a whistle turned out.
 pub type Verdict = approved | needs_shine | too_slick | out_of_whistles | out_of_polish
 
-// `rides` are from the latest whistle. `just_polished` is the panel that she's on, once she's given
-// it a coat on this pass. `tin` has the coats that are left at night, and is none by day.
+// A shift awaits a whistle from when it's made, and again after a touch-up. `rides` are from the
+// latest whistle. `just_polished` is the panel that she's on, once she's given it a coat on this
+// pass. `tin` has the coats that are left at night, and is none by day.
 pub type Shift {
   pub readonly job: Job,
   pub readonly surface: Surface,
   pub readonly skater: Skater = Skater {},
   pub readonly ticks_left: Int,
-  pub readonly is_working: Bool = true,
+  pub readonly awaits_whistle: Bool = true,
   pub readonly whistles_blown: Int = 0,
   pub readonly rides: List<Ride> = [],
   pub readonly just_polished: Int? = none,
   pub readonly tin: Int? = none,
 }
   claim @surface.coats.size == @job.slide.panel_count and 0 <= @skater.place < @job.slide.length()
-  claim if @is_working {
+  claim if @awaits_whistle {
     0 <= @whistles_blown < whistles_allowed and @ticks_left > 0
   } else {
     0 < @whistles_blown <= whistles_allowed and @ticks_left >= 0
   }
   // After a whistle, every dummy has ridden the very surface that the apprentice left.
-  claim if not @is_working { are_fair(@rides, @job, @surface) }
+  claim if not @awaits_whistle { are_fair(@rides, @job, @surface) }
   // At night, the coats on the slide and those that are left make one full tin.
   claim if @tin is some(left) { left >= 0 and coats_on(@surface) + left == @job.name.tin }
   // A night has no chalk, so there's none for the page to draw or the foreman to go by.
@@ -62,7 +63,7 @@ spec fn is_at_the_top(shift: Shift) -> Bool {
 pub fn Shift.new(take job: Job) -> Shift {
   claim every coats in result.surface.coats { coats == 0 }
   claim identical(result.job, job) and is_at_the_top(result)
-  claim result.is_working and result.whistles_blown == 0 and result.tin is none
+  claim result.awaits_whistle and result.whistles_blown == 0 and result.tin is none
   claim result.ticks_left == job.name.seconds * ticks_per_second
 
   surface = Surface.dull(job.slide.panel_count)
@@ -73,7 +74,7 @@ pub fn Shift.new(take job: Job) -> Shift {
 pub fn Shift.at_night(take job: Job) -> Shift {
   claim every coats in result.surface.coats { coats == 0 }
   claim identical(result.job, Job { ..job, marks: [] }) and is_at_the_top(result)
-  claim result.is_working and result.whistles_blown == 0 and result.tin == some(job.name.tin)
+  claim result.awaits_whistle and result.whistles_blown == 0 and result.tin == some(job.name.tin)
   claim result.ticks_left == job.name.seconds * ticks_per_second
 
   Shift { ..Shift(Job { ..job, marks: [] }), tin: job.name.tin }
@@ -100,7 +101,7 @@ pub fn Shift.tick(edit self, controls: Controls) -> Int? {
 
   // Scuffing always works, unless the panel is a mirror or has had its coat for this pass, or the
   // tin is empty.
-  claim if old @is_working and @skater.posture == :scuffing and result is none {
+  claim if old @awaits_whistle and @skater.posture == :scuffing and result is none {
     @surface.coats[@skater.place / panel_length] == 3
       or (old @just_polished) == some(@skater.place / panel_length)
       or (old @tin) == some(0)
@@ -113,7 +114,7 @@ pub fn Shift.tick(edit self, controls: Controls) -> Int? {
   }
 
   // A panel only counts as done for this pass if she gave it a coat, and hasn't left it since.
-  claim if old @is_working and @just_polished is some(panel) {
+  claim if old @awaits_whistle and @just_polished is some(panel) {
     panel == @skater.place / panel_length
       and (result == some(panel) or (old @just_polished) == some(panel))
   }
@@ -125,17 +126,17 @@ pub fn Shift.tick(edit self, controls: Controls) -> Int? {
   }
 
   // The clock runs down, and blows one whistle as it reaches zero.
-  claim if old @is_working {
+  claim if old @awaits_whistle {
     @ticks_left == old @ticks_left - 1
-      and @is_working == (@ticks_left > 0)
-      and @whistles_blown == old @whistles_blown + (if @is_working { 0 } else { 1 })
+      and @awaits_whistle == (@ticks_left > 0)
+      and @whistles_blown == old @whistles_blown + (if @awaits_whistle { 0 } else { 1 })
   }
 
-  claim if not old @is_working { identical(self, old self) }
+  claim if not old @awaits_whistle { identical(self, old self) }
   claim identical(@job, old @job)
 
   // She makes one move, on the slide and the surface that the dummies will ride.
-  claim Skater.advance.calls.size == if old @is_working { 1 } else { 0 }
+  claim Skater.advance.calls.size == if old @awaits_whistle { 1 } else { 0 }
   claim before Skater.advance(skater, slide, underfoot, obeyed) {
     identical(skater, old @skater)
       and identical(slide, old @job.slide)
@@ -145,7 +146,7 @@ pub fn Shift.tick(edit self, controls: Controls) -> Int? {
 
   claim every Skater.advance(moved, _, _, _) returned _ { identical(moved, @skater) }
 
-  if not @is_working { return none }
+  if not @awaits_whistle { return none }
   @skater.advance(@job.slide, @surface, controls)
   polished = @scuff()
   if @ticks_left == 1 { @blow_whistle() }
@@ -154,7 +155,7 @@ pub fn Shift.tick(edit self, controls: Controls) -> Int? {
 }
 
 fn Shift.scuff(edit self) -> Int? {
-  proved require @is_working
+  proved require @awaits_whistle
 
   panel = panel_at(@skater.place)
   if @just_polished == some(panel) { return none }
@@ -168,29 +169,29 @@ fn Shift.scuff(edit self) -> Int? {
 }
 
 pub fn Shift.blow_whistle(edit self) {
-  claim not @is_working and @surface == old @surface and @tin == old @tin
-  claim @whistles_blown == old @whistles_blown + (if old @is_working { 1 } else { 0 })
+  claim not @awaits_whistle and @surface == old @surface and @tin == old @tin
+  claim @whistles_blown == old @whistles_blown + (if old @awaits_whistle { 1 } else { 0 })
   claim @ticks_left == old @ticks_left and identical(@job, old @job)
 
-  if not @is_working { return }
+  if not @awaits_whistle { return }
   @rides = @job.send_dummies(@surface)
   @whistles_blown += 1
-  @is_working = false
+  @awaits_whistle = false
 }
 
-// This is none while the work goes on.
+// This is none until the whistle.
 pub fn Shift.verdict(self) -> Verdict? {
   spec all_passed = every ride in @rides { ride.ending == :passed }
   spec is_ruined = any ride in @rides { ride.ending is :flew_off | :too_fast }
-  claim (result is none) == @is_working
-  claim (result == some(:approved)) == (not @is_working and all_passed)
-  claim (result == some(:too_slick)) == (not @is_working and is_ruined)
+  claim (result is none) == @awaits_whistle
+  claim (result == some(:approved)) == (not @awaits_whistle and all_passed)
+  claim (result == some(:too_slick)) == (not @awaits_whistle and is_ruined)
   spec could_try_again =
-    not @is_working and not all_passed and not is_ruined and @whistles_blown < 3
+    not @awaits_whistle and not all_passed and not is_ruined and @whistles_blown < 3
   claim (result == some(:needs_shine)) == (could_try_again and @tin != some(0))
   claim (result == some(:out_of_polish)) == (could_try_again and @tin == some(0))
 
-  if @is_working { return none }
+  if @awaits_whistle { return none }
   if @rides.all(ride => ride.ending == :passed) { return :approved }
   if @rides.any(ride => ride.ending is :flew_off | :too_fast) { return :too_slick }
   if @whistles_blown >= whistles_allowed { return :out_of_whistles }
@@ -201,11 +202,11 @@ pub fn Shift.verdict(self) -> Verdict? {
 pub proof fn too_slick_is_beyond_saving(ruined: Shift, later: Shift) {
   require identical(ruined.job, later.job)
   require is_shinier(ruined.job.slide, ruined.surface, later.surface)
-  claim if ruined.verdict() == some(:too_slick) and not later.is_working {
+  claim if ruined.verdict() == some(:too_slick) and not later.awaits_whistle {
     later.verdict() == some(:too_slick)
   }
 
-  if ruined.is_working or later.is_working { return }
+  if ruined.awaits_whistle or later.awaits_whistle { return }
   (slide, limit) = (ruined.job.slide, ruined.job.name.speed_limit)
   if ruined.rides.find_where(ride => ride.ending is :flew_off | :too_fast) is some(i) {
     more_polish_never_saves_a_quick_dummy(
@@ -224,7 +225,7 @@ pub fn Shift.touch_up(edit self) {
   claim @surface == old @surface and @tin == old @tin
   claim @whistles_blown == old @whistles_blown and identical(@job, old @job)
   claim if old @verdict() == some(:needs_shine) {
-    @is_working
+    @awaits_whistle
       and is_at_the_top(self)
       and @ticks_left == max(old @ticks_left, 30 * ticks_per_second)
   } else {
@@ -235,14 +236,14 @@ pub fn Shift.touch_up(edit self) {
   @skater = Skater {}
   @just_polished = none
   @ticks_left = max(@ticks_left, overtime_seconds * ticks_per_second)
-  @is_working = true
+  @awaits_whistle = true
 }
 
 // Three for passing on the first whistle, two on the second and one on the third. A night earns
 // none.
 pub fn Shift.stars(self) -> Stars {
   claim (result > 0)
-    == (@tin is none and not @is_working and every ride in @rides { ride.ending == :passed })
+    == (@tin is none and not @awaits_whistle and every ride in @rides { ride.ending == :passed })
   claim if result > 0 { result == [3, 2, 1][@whistles_blown - 1] }
 
   if @is_night() { return 0 }
@@ -252,7 +253,9 @@ pub fn Shift.stars(self) -> Stars {
 // The coats with which the slide passed, if it did and this is a night.
 pub fn Shift.night_score(self) -> Int? {
   claim (result is not none)
-    == (@tin is not none and not @is_working and every ride in @rides { ride.ending == :passed })
+    == (@tin is not none
+      and not @awaits_whistle
+      and every ride in @rides { ride.ending == :passed })
   claim if result is some(coats) { coats == coats_on(@surface) and coats <= @job.name.tin }
 
   if @is_night() and @verdict() == some(:approved) { @surface.total_coats() } else { none }

@@ -22,7 +22,7 @@ test "every job can be done by the controls, in two thirds of its time" {
   job = Job(each(JobName.all))
   var shift = Shift(job)
   work(edit shift, chalked(job))
-  expect shift.is_working and shift.seconds_left() * 3 >= job.name.seconds
+  expect shift.awaits_whistle and shift.seconds_left() * 3 >= job.name.seconds
   shift.blow_whistle()
   expect shift.verdict() == some(:approved) and shift.stars() == 3
 }
@@ -36,7 +36,7 @@ test "the whistle blows by itself when the time is up, and just once" {
   expect shift.verdict() == some(:needs_shine)
   expect shift.whistles_blown == 1 and shift.seconds_left() == 0
   shift.touch_up()
-  expect shift.is_working and shift.seconds_left() == 30
+  expect shift.awaits_whistle and shift.seconds_left() == 30
 }
 
 test "each whistle that fails costs a star" {
@@ -110,7 +110,7 @@ test "a coat on the very last tick is there for the dummies" {
   var shift = Shift(Job(:tiddler))
   untouched = shift.job.send_dummies(shift.surface)
   shift = after_ticks(shift, Controls {}, 60 * ticks_per_second - 1)
-  expect shift.tick(scuffing) == some(0) and not shift.is_working
+  expect shift.tick(scuffing) == some(0) and not shift.awaits_whistle
   expect shift.rides[0].heads[1] > untouched[0].heads[1]
 }
 
@@ -180,7 +180,7 @@ test "stuck dummies and an empty tin are out of polish, unless it was the last w
 test "one coat left in the tin is enough for a touch-up" {
   var shift = night_with(:tiddler, [(19, 21, 2), (22, 22, 1)])
   shift.touch_up()
-  expect shift.is_working and shift.tin == 1
+  expect shift.awaits_whistle and shift.tin == 1
 }
 
 test "a slide that's too slick is called that, even with the tin empty" {
@@ -225,7 +225,7 @@ test "the coats to go fall by one in the very tick that a short panel gets a coa
 
   // One coat too many wherever there's room for it.
   wanted = asked.map(coats => min(coats + 1, 3))
-  while shift.is_working {
+  while shift.awaits_whistle {
     polished = shift.tick(careful_controls(shift, wanted) else break)
     if polished is some(panel) and asked[panel] > 0 { asked[panel] -= 1 }
     expect shift.coats_to_go() == asked.sum()
