@@ -14,8 +14,9 @@ import ./sparks
 // The dummies are shown a little faster than life.
 const replay_pace = 1.3
 
-// The clock waits at `ready` until the apprentice moves, both at the start and after a pause.
-pub type Phase = briefing | ready | working | watching | judged
+// The clock only runs while she's `working`. It's `waiting` for her to move, both at the start and
+// after a pause.
+pub type Phase = briefing | waiting | working | watching | judged
 
 live saved = storage.slot("progress", Progress(), shows_notice: false)
 pub live progress = @saved.value
@@ -30,13 +31,13 @@ pub var shows_help = false
 pub var runs = runs_on(@shift)
 pub var replay_time = 0.0
 
-// Whether the latest whistle set a night's record.
+// Whether the latest pass at night set its slide's record.
 pub var is_new_record = false
 
 // The part of a tick that has passed since the last whole one.
 var spare_ticks = 0.0
 
-pub live is_on_the_job = @phase is :ready | :working
+pub live is_on_the_job = @phase is :waiting | :working
 
 pub live latest_rides = @runs.map(run => run.ride)
 live curtain_time = @runs.map(run => run.curtain_time()).max() else 0.0
@@ -46,50 +47,52 @@ pub live have_ended = @runs.map(run => run.has_ended(@replay_time))
 pub live verdict = if @phase == :judged { @shift.verdict() } else { none }
 
 // However the whistle was blown, the page has moved on to the rides that the shift was judged by.
-tested claim @shift.awaits_whistle == (@phase is :briefing | :ready | :working)
+tested claim @shift.awaits_whistle == (@phase is :briefing | :waiting | :working)
 tested claim if not @shift.awaits_whistle { @latest_rides == @shift.rides }
 
 // The orders are always the day's.
-pub fn choose(name: JobName) {
-  set_up(Shift(Job(name)))
+pub fn show_orders(name: JobName) {
+  replace_shift(Shift(Job(name)))
   @phase = :briefing
 }
 
-fn set_up(take fresh: Shift) {
-  @shift = fresh
-  send_dummies()
-  @shows_help = false
+// Each of these three starts the slide that's showing, with no polish on it.
+pub fn start_by_day() { start_shift(Shift(Job(@shift.job.name))) }
+
+pub fn start_at_night() { start_shift(Shift.at_night(Job(@shift.job.name))) }
+
+pub fn start_over() {
+  if @shift.is_night() { start_at_night() } else { start_by_day() }
 }
 
-// Starts this slide afresh. A day stays a day, and a night a night.
-pub fn start() {
-  if @shift.is_night() { start_at_night() } else { begin(Shift(Job(@shift.job.name))) }
-}
-
-pub fn start_at_night() { begin(Shift.at_night(Job(@shift.job.name))) }
-
-fn begin(take fresh: Shift) {
-  set_up(fresh)
+fn start_shift(take fresh: Shift) {
+  replace_shift(fresh)
 
   // Some browsers only allow sound if the first one comes straight from a click.
   sound.play(:tick)
-  go_to_work()
+  hide_notice_and_wait()
+}
+
+fn replace_shift(take fresh: Shift) {
+  @shift = fresh
+  restart_replay()
+  @shows_help = false
 }
 
 pub fn touch_up() {
   @shift.touch_up()
-  if @shift.awaits_whistle { go_to_work() }
+  if @shift.awaits_whistle { hide_notice_and_wait() }
 }
 
 // The player has seen any notice by now, and needs the room.
-fn go_to_work() {
+fn hide_notice_and_wait() {
   notice.hide()
-  get_ready()
+  wait_for_a_move()
 }
 
-fn get_ready() {
+fn wait_for_a_move() {
   @input = Input()
-  @phase = :ready
+  @phase = :waiting
 }
 
 pub fn open_help() {
@@ -99,30 +102,39 @@ pub fn open_help() {
 
 pub fn close_help() {
   @shows_help = false
-  if @is_on_the_job { go_to_work() }
+  if @is_on_the_job { hide_notice_and_wait() }
 }
 
 fn pause() {
-  if @is_on_the_job { get_ready() }
+  if @is_on_the_job { wait_for_a_move() }
 }
 
 pub fn blow_whistle() {
   if not @is_on_the_job { return }
   @shift.blow_whistle()
-  send_dummies()
+  restart_replay()
   @phase = :watching
   sound.play(:whistle)
 
   // Saving now means that leaving in the middle of the ride loses nothing.
-  (job, stars, score) = (@shift.job.name, @shift.stars(), @shift.night_score())
-  if stars > 0 { @saved.change(it => it.record(job, stars)) }
-
-  // It's compared with the newest save, which may be another tab's.
-  @is_new_record = score is some(coats) and @saved.change(it => it.record_night(job, coats))
-  if stars > 0 or score is not none { notice.report(:progress, @saved.has_failed) }
+  if @shift.verdict() == some(:approved) { save_pass() }
 }
 
-fn send_dummies() {
+// Saves a night's coats or a day's stars, and has the notice say so if it can't. They're compared
+// with the newest save, which may be another tab's.
+fn save_pass() {
+  job = @shift.job.name
+  if @shift.night_score() is some(coats) {
+    @is_new_record = @saved.change(it => it.record_night(job, coats))
+  } else {
+    stars = @shift.stars()
+    @saved.change(it => it.record(job, stars))
+  }
+
+  notice.report(:progress, @saved.has_failed)
+}
+
+fn restart_replay() {
   @runs = runs_on(@shift)
   @replay_time = 0.0
 }
@@ -148,7 +160,7 @@ pub fn release(source: Source) { @input.release(source) }
 
 pub fn advance(seconds: F64) {
   match @phase {
-    :ready => {}
+    :waiting => {}
     :working => work(seconds)
     :watching => watch(seconds)
     :judged => @replay_time += seconds * replay_pace

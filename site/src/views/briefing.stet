@@ -21,7 +21,7 @@ pub view Briefing() {
       aria-label="Slides"
       items={JobName.all}
       selected={game.shift.job.name}
-      on.select={game.choose(value)}
+      on.select={game.show_orders(value)}
     >
       view label(name) {
         <span class="job-number" aria-hidden="true">"{Int(name) + 1}"</span>
@@ -35,7 +35,7 @@ pub view Briefing() {
       if @offers_night { <NightTerms name={game.shift.job.name}/> }
     </tabs.Panel>
     <div class="actions">
-      <button class="primary" autofocus on.click={game.start()}>"Start the shift"</button>
+      <button class="primary" autofocus on.click={game.start_by_day()}>"Start the shift"</button>
       if @offers_night {
         <button on.click={game.start_at_night()}>"Night shift"</button>
       }

@@ -90,7 +90,7 @@ pub view Tools() {
 }
 
 pub view Coach() {
-  live tip = if game.phase == :ready { Tip.push_off } else { tip_for(game.shift) }
+  live tip = if game.phase == :waiting { Tip.push_off } else { tip_for(game.shift) }
 
   <p class="tip panel" class.is-good-news={@tip == :finished}>{@tip.text()}</p>
 }

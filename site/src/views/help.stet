@@ -65,8 +65,8 @@ pub view Help() {
           if game.is_on_the_job { "Back to work" } else { "Got it" }
         </button>
         if game.is_on_the_job {
-          <button on.click={game.start()}>"Start over"</button>
-          <button on.click={game.choose(game.shift.job.name)}>"All slides"</button>
+          <button on.click={game.start_over()}>"Start over"</button>
+          <button on.click={game.show_orders(game.shift.job.name)}>"All slides"</button>
         }
         <button aria-pressed={not sound.is_muted} on.click={sound.toggle()}>
           <Icon name={if sound.is_muted { icons.volume_x } else { icons.volume_2 }}/>

@@ -79,15 +79,15 @@ view NextSteps(verdict: Verdict) {
   <div class="actions">
     if verdict == :needs_shine {
       <button class="primary" autofocus on.click={game.touch_up()}>"Touch it up"</button>
-      <button on.click={game.start()}>"Start over"</button>
+      <button on.click={game.start_over()}>"Start over"</button>
     } else if verdict != :approved {
-      <button class="primary" autofocus on.click={game.start()}>"Start over"</button>
+      <button class="primary" autofocus on.click={game.start_over()}>"Start over"</button>
     } else if game.shift.job.name.next() is some(next) {
-      <button class="primary" autofocus on.click={game.choose(next)}>"Next slide"</button>
-      <button on.click={game.start()}>"Play again"</button>
+      <button class="primary" autofocus on.click={game.show_orders(next)}>"Next slide"</button>
+      <button on.click={game.start_over()}>"Play again"</button>
     } else {
-      <button class="primary" autofocus on.click={game.start()}>"Play again"</button>
+      <button class="primary" autofocus on.click={game.start_over()}>"Play again"</button>
     }
-    <button on.click={game.choose(game.shift.job.name)}>"All slides"</button>
+    <button on.click={game.show_orders(game.shift.job.name)}>"All slides"</button>
   </div>
 }

@@ -56,7 +56,7 @@ fn wanted_view(screen: Screen) -> Camera {
   slide = game.shift.job.slide
   match game.phase {
     :briefing | :judged => Camera.overview(screen, slide)
-    :ready | :working => Camera.following(screen, slide, game.shift.skater)
+    :waiting | :working => Camera.following(screen, slide, game.shift.skater)
     :watching => Camera.framing(screen, dummies_to_watch()) else Camera.overview(screen, slide)
   }
 }
