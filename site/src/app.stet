@@ -15,15 +15,15 @@ import ./views/help { Help }
 import ./views/report { Report }
 import ./views/stage { Stage }
 
-// The only stars that are recorded for a job are ones that a day on that job has earned.
-claim before Progress.record(_, job, stars) {
+// The only stars that a job is awarded are ones that a day on that job has earned.
+claim before Progress.award_stars(_, job, stars) {
   any Shift.stars(shift) returned earned {
     shift.job.name == job and shift.tin is none and earned == stars
   }
 }
 
-// The only coats that are recorded for a job are ones that a night on that job has passed with.
-claim before Progress.record_night(_, job, coats) {
+// The only coats that can become a job's record are ones that a night on that job has passed with.
+claim before Progress.try_for_record(_, job, coats) {
   any Shift.night_score(shift) returned score {
     shift.job.name == job and shift.tin is not none and score == some(coats)
   }

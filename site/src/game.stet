@@ -125,10 +125,10 @@ pub fn blow_whistle() {
 fn save_pass() {
   job = @shift.job.name
   if @shift.night_score() is some(coats) {
-    @is_new_record = @saved.change(it => it.record_night(job, coats))
+    @is_new_record = @saved.change(it => it.try_for_record(job, coats))
   } else {
     stars = @shift.stars()
-    @saved.change(it => it.record(job, stars))
+    @saved.change(it => it.award_stars(job, stars))
   }
 
   notice.report(:progress, @saved.has_failed)

@@ -91,7 +91,7 @@ test "a shift doesn't outlast Back and Forward, in a browser that loads the page
   expect gauge(tab, "underfoot") == "Dull" and gauge(tab, "clock") == "1:00"
 }
 
-test "one damaged entry hides all the saved stars, and the next pass starts a new record" {
+test "one damaged entry hides all the saved stars, and the next pass starts a new save" {
   tab = open_game()
   tab.store(:local, "progress", `{"best":[["camel",3],["kraken",9]]}`)
   tab.reload()

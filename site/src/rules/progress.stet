@@ -3,9 +3,9 @@ import json { Json }
 import ./jobs { JobName }
 import ./shift { Stars }
 
-// `best` has the days' stars, and `records` the fewest coats that have passed at night. They're
-// private, so that they only change by `record` and `record_night`, which app.stet's claims are
-// about.
+// `best` has the days' stars, and `records` the fewest coats that have passed at night. A save
+// uses those two names. They're private, so that they only change by `award_stars` and
+// `try_for_record`, which app.stet's claims are about.
 pub type Progress { best: Map<JobName, Stars> = Map(), records: Map<JobName, Int> = Map() }
   // A save that breaks this is damaged, and can't be read.
   claim every job, coats in @records { 1 <= coats <= job.tin }
@@ -20,7 +20,7 @@ pub fn Progress.new() -> Progress {
 
 pub fn Progress.stars(self, job: JobName) -> Stars { @best.get(job) else 0 }
 
-pub fn Progress.record(edit self, job: JobName, stars: Stars) {
+pub fn Progress.award_stars(edit self, job: JobName, stars: Stars) {
   claim @stars(job) == max(old @stars(job), stars)
   claim every other: JobName { other == job or @stars(other) == old @stars(other) }
   claim identical(@records, old @records)
@@ -31,7 +31,7 @@ pub fn Progress.record(edit self, job: JobName, stars: Stars) {
 pub fn Progress.night_record(self, job: JobName) -> Int? { @records.get(job) }
 
 // Returns whether these coats are a new record.
-pub fn Progress.record_night(edit self, job: JobName, coats: Int) -> Bool {
+pub fn Progress.try_for_record(edit self, job: JobName, coats: Int) -> Bool {
   require 1 <= coats <= job.tin
   claim result == match old @night_record(job) {
     none => true
@@ -56,7 +56,7 @@ pub fn Progress.has_moon(self, job: JobName) -> Bool {
   @night_record(job) is some(coats) and coats <= job.par
 }
 
-pub fn Progress.total(self) -> Int { JobName.all.sum(job => Int(@stars(job))) }
+pub fn Progress.total_stars(self) -> Int { JobName.all.sum(job => Int(@stars(job))) }
 
 // The first job that hasn't been passed, or else the last one.
 pub fn Progress.next_job(self) -> JobName {
@@ -65,11 +65,11 @@ pub fn Progress.next_job(self) -> JobName {
 
 test "a worse result doesn't replace a better one" {
   var progress = Progress()
-  progress.record(:tiddler, 2)
-  progress.record(:tiddler, 1)
-  progress.record(:kraken, 3)
-  progress.record(:camel, 0)
-  expect progress.stars(:tiddler) == 2 and progress.total() == 5
+  progress.award_stars(:tiddler, 2)
+  progress.award_stars(:tiddler, 1)
+  progress.award_stars(:kraken, 3)
+  progress.award_stars(:camel, 0)
+  expect progress.stars(:tiddler) == 2 and progress.total_stars() == 5
   expect progress.next_job() == :camel
 }
 
@@ -79,11 +79,11 @@ test "a night is a record if it's the first or has fewer coats, and earns a moon
     (8, true, 8, false), (5, true, 5, false), (4, true, 4, true), (4, false, 4, true),
     (6, false, 4, true), (3, true, 3, true),
   ] {
-    expect progress.record_night(:tiddler, coats) == is_new
+    expect progress.try_for_record(:tiddler, coats) == is_new
     expect progress.night_record(:tiddler) == record and progress.has_moon(:tiddler) == has_moon
   }
 
-  expect progress.total() == 0 and progress.night_record(:camel) is none
+  expect progress.total_stars() == 0 and progress.night_record(:camel) is none
   expect not progress.has_moon(:camel)
 }
 

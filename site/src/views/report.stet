@@ -28,7 +28,7 @@ pub view Report() {
     } else if game.shift.stars() > 0 {
       <p class="award">
         <StarRow stars={game.shift.stars()}/>
-        <small>"{game.progress.total()} of {JobName.all.size * 3} on the pier"</small>
+        <small>"{game.progress.total_stars()} of {JobName.all.size * 3} on the pier"</small>
       </p>
     } else if game.shift.night_score() is some(coats) {
       <p class="score">
