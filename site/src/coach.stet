@@ -80,8 +80,8 @@ pub fn tip_for(shift: Shift) -> Tip {
   if skater.posture is :sprawled(_) { return :brake }
   if skater.posture is :airborne(_, _) { return :airborne }
   if shift.is_tin_empty() { return :tin_empty }
-  if not shift.is_night() and job.shows_coats and is_chalk_covered(shift) {
-    extra = extra_coats(shift)
+  if shift.coats_to_go() == some(0) {
+    extra = shift.extra_coats()
     return if extra == 0 { :finished } else { :overdone(extra) }
   }
 
@@ -89,7 +89,7 @@ pub fn tip_for(shift: Shift) -> Tip {
   if shift.is_night() { return :try_a_dip }
 
   panel = panel_at(skater.place)
-  mark = job.marks.first_where(mark => mark.from <= panel < mark.to) else return :find_chalk
+  mark = job.mark_at(panel) else return :find_chalk
   if mark.coats == 0 { return :keep_dull }
   if not job.shows_coats { return :your_call }
   if shift.coats_underfoot() >= mark.coats { return :enough }
@@ -111,17 +111,6 @@ spec fn look_alike(marks: [Mark], others: [Mark]) -> Bool {
       and mark.to == others[i].to
       and (mark.coats == 0) == (others[i].coats == 0)
   }
-}
-
-fn is_chalk_covered(shift: Shift) -> Bool {
-  shift.surface.coats.size.all_below(i => shift.surface.coats[i] >= shift.job.coats_wanted(i))
-}
-
-// Blue and unmarked panels want no coats, so all of theirs count.
-fn extra_coats(shift: Shift) -> Int {
-  var extra = 0
-  for panel, coats in shift.surface.coats { extra += max(coats - shift.job.coats_wanted(panel), 0) }
-  extra
 }
 
 // She's facing up a shiny slope, and barely getting anywhere.

@@ -99,6 +99,10 @@ fn slide_of(slopes: [(Int, F64)]) -> Slide {
 fn shine(from: Int, to: Int, coats: Coats) -> Mark { Mark { from, to, coats } }
 fn dull(from: Int, to: Int) -> Mark { Mark { from, to, coats: 0 } }
 
+pub fn Job.mark_at(self, panel: Int) -> read Mark? {
+  @marks.first_where(mark => mark.from <= panel < mark.to)
+}
+
 // The coats that the chalk asks for on a panel.
 pub fn Job.coats_wanted(self, panel: Int) -> Coats {
   claim if any mark in @marks { mark.from <= panel < mark.to } {
@@ -107,7 +111,7 @@ pub fn Job.coats_wanted(self, panel: Int) -> Coats {
     result == 0
   }
 
-  @marks.first_where(mark => mark.from <= panel < mark.to)?.coats else 0
+  @mark_at(panel)?.coats else 0
 }
 
 pub fn Job.send_dummies(self, surface: Surface) -> List<Ride> {

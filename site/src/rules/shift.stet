@@ -281,6 +281,14 @@ pub fn Shift.coats_to_go(self) -> Int? {
   missing
 }
 
+// The coats beyond what the chalk asks for. Blue and unmarked panels ask for none, so all of theirs
+// count.
+pub fn Shift.extra_coats(self) -> Int {
+  var extra = 0
+  for panel, has in @surface.coats { extra += max(has - @job.coats_wanted(panel), 0) }
+  extra
+}
+
 // Coats on panels that already have all that the chalk asks for leave the count just as it was.
 // That includes blue and unmarked panels, which ask for none.
 pub proof fn extra_coats_never_count(earlier: Shift, later: Shift) {
