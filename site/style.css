@@ -80,11 +80,12 @@ button.panel:hover { background: #453266 }
   .sheet { flex: none }
 }
 
-/* Nights add lines and a button to a card, so on a phone it's packed tighter to make room. */
+/* Two cards have more to hold, so on a phone they're packed tighter. The orders may offer a night
+   once the player has a star on any slide, and a night's report adds its score and hump speeds. */
 @media (max-width: 600px), (max-height: 520px) {
-  .sheet.is-crowded { gap: 6px; padding: 10px 14px; font-size: 0.8rem }
-  .sheet.is-crowded h2 { font-size: 1.2rem }
-  .is-crowded .eyebrow { font-size: 0.75rem }
-  .is-crowded .actions { gap: 6px }
-  .is-crowded .actions button { padding-inline: 10px; font-size: 0.85rem }
+  .sheet:is(.has-stars, .is-night) { gap: 6px; padding: 10px 14px; font-size: 0.8rem }
+  .sheet:is(.has-stars, .is-night) h2 { font-size: 1.2rem }
+  :is(.has-stars, .is-night) .eyebrow { font-size: 0.75rem }
+  :is(.has-stars, .is-night) .actions { gap: 6px }
+  :is(.has-stars, .is-night) .actions button { padding-inline: 10px; font-size: 0.85rem }
 }

@@ -39,6 +39,6 @@ header h2 { font-size: 1.2rem }
 
 /* A player with a star has no more need of the introduction. */
 @media (max-width: 600px), (max-height: 520px) {
-  .is-crowded hgroup p { display: none }
-  .is-crowded .job { gap: 4px }
+  .has-stars hgroup p { display: none }
+  .has-stars .job { gap: 4px }
 }

@@ -7,7 +7,7 @@ import ./badges { Moon, StarRow, Swatch }
 pub view Briefing() {
   live offers_night = game.progress.stars(game.shift.job.name) > 0
 
-  <section class="sheet panel" class.is-crowded={game.progress.total_stars() > 0}>
+  <section class="sheet panel" class.has-stars={game.progress.total_stars() > 0}>
     <hgroup>
       <h1>"Polish as You Go"</h1>
       <p>

@@ -26,5 +26,5 @@
 .is-watching h2 { font-size: 1.2rem }
 
 @media (max-width: 600px), (max-height: 520px) {
-  .is-crowded .outcomes li { padding: 1px 0 }
+  .is-night .outcomes li { padding: 1px 0 }
 }

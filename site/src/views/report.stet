@@ -11,7 +11,7 @@ pub view Report() {
   <section
     class="sheet panel report"
     class.is-watching={game.phase == :watching}
-    class.is-crowded={game.shift.is_night()}
+    class.is-night={game.shift.is_night()}
     aria-label="The test"
   >
     <hgroup>
