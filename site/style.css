@@ -29,6 +29,8 @@ main { color: var(--cream); outline: none }
 button.primary { border-color: transparent; background: var(--gold); color: var(--ink); font-weight: 700 }
 button.primary:hover { background: #ffe08a }
 
+/* The camera measures these two and .tip, and keeps her between them (current_gap in
+   src/views/stage.stet). If one of the three is renamed, it silently stops doing so. */
 .top, .bottom {
   position: fixed;
   inset-inline: var(--edge);
@@ -44,7 +46,8 @@ button.primary:hover { background: #ffe08a }
 /* A card, and the notice if there is one. The card scrolls if there isn't room for both. */
 .cards { position: fixed; inset: var(--edge); display: flex; flex-direction: column; align-items: end; gap: 8px }
 
-/* A card that sits in the sky, over the low end of the slide. */
+/* A card that sits in the sky, over the low end of the slide. The camera finds it by this name, and
+   takes it to be in the top right corner (current_screen in src/views/stage.stet). */
 .sheet {
   display: grid;
   gap: 14px;

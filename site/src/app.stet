@@ -55,6 +55,7 @@ view Page() {
   <main class="dark" on.mount={taps.listen()} on.keydown={key_down(event)} on.keyup={key_up(event)}>
     <Stage/>
     if game.is_on_the_job {
+      // views/stage.stet finds these by `.top` and `.bottom`, to keep her in view between them.
       <header class="top"><Gauges/><Plan/><Tools/></header>
       <footer class="bottom">
         if not game.shows_help { <Notice/> }

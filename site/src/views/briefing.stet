@@ -7,6 +7,7 @@ import ./badges { Moon, StarRow, Swatch }
 pub view Briefing() {
   live offers_night = game.progress.stars(game.shift.job.name) > 0
 
+  // stage.stet finds this card by `.sheet`, to keep the slide clear of it.
   <section class="sheet panel" class.has-stars={game.progress.total_stars() > 0}>
     <hgroup>
       <h1>"Polish as You Go"</h1>

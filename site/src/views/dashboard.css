@@ -11,6 +11,7 @@
 .plan { flex: 0 1 362px; min-width: 0 }
 .plan canvas { display: block; width: 100% }
 
+/* The camera finds this by its name, and keeps her above it (current_gap in stage.stet). */
 .tip { margin: 0; padding: 5px 14px; font-size: 1rem; text-align: center }
 .is-good-news { background: var(--mint); color: var(--ink); font-weight: 700 }
 

@@ -92,6 +92,7 @@ pub view Tools() {
 pub view Coach() {
   live tip = if game.phase == :waiting { Tip.push_off } else { tip_for(game.shift) }
 
+  // stage.stet finds this by `.tip`, to keep her in view above it.
   <p class="tip panel" class.is-good-news={@tip == :finished}>{@tip.text()}</p>
 }
 

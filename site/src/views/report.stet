@@ -8,6 +8,7 @@ import ./badges { StarRow, Swatch }
 
 // This fills in while the dummies ride, and gives the verdict once they're done.
 pub view Report() {
+  // stage.stet finds this card by `.sheet`, to keep the slide and the dummies clear of it.
   <section
     class="sheet panel report"
     class.is-watching={game.phase == :watching}
