@@ -2,7 +2,9 @@
 import test_tabs { BrowserTab, css, role, wait }
 import ../camera { Camera, Card, Screen }
 import ../rules/jobs { Job, JobName }
+import ../rules/ride { Trousers }
 import ../rules/slide { Slide }
+import ./dummy { cloth_color }
 import ./pen { Point }
 
 pub fn hex_at(tab: BrowserTab, canvas: Str, x: F64, y: F64) -> Text {
@@ -95,4 +97,9 @@ pub fn Overview.color(self, x: F64, above: F64) -> Text { @color_at(x, @slide.he
 
 pub fn Overview.color_at(self, x: F64, y: F64) -> Text {
   scene_color(@tab, @screen, @camera, (x, y))
+}
+
+// Whose cloth is this color, or "nobody".
+pub fn owner_of(color: Str) -> Text {
+  Trousers.all.first_where(trousers => cloth_color(trousers) == color)?.name else "nobody"
 }

@@ -5,7 +5,7 @@ import ../rules/ride { Ride }
 import ../rules/shift { Shift }
 import ../rules/slide { Slide, meters }
 import ./chute { mark_color, outline, shine_color }
-import ./dummy
+import ./flags
 import ./pen { Pen, Point, disc, ink, line, moved, plate }
 
 pub const width = 720.0
@@ -42,7 +42,7 @@ pub fn draw(pen: Pen, shift: Shift, rides: [Ride]) {
 
   moved(pen, (0.0, 0.0), () => {
     pen.scale(flag_scale, -flag_scale)
-    dummy.flags(pen, rides, x => {
+    flags.draw(pen, rides, x => {
       (across, down) = place(slide, (x, slide.height(x)))
       (across / flag_scale, -down / flag_scale)
     })

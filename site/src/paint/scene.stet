@@ -11,6 +11,7 @@ import ./apprentice
 import ./backdrop
 import ./chute
 import ./dummy
+import ./flags
 import ./humps
 import ./pen { Pen, moved, twinkle }
 import ./pier
@@ -41,7 +42,7 @@ pub fn draw(pen: Pen, screen: Screen, camera: Camera, shift: Shift, cast: Cast, 
 }
 
 fn people(pen: Pen, slide: Slide, cast: Cast, time: F64) {
-  dummy.flags(pen, cast.flagged, x => (x, slide.height(x) + 0.2))
+  flags.draw(pen, cast.flagged, x => (x, slide.height(x) + 0.2))
   if cast.dummies.is_empty() { pier.bumpers(pen, slide) }
   dummy.foreman(pen, meters(slide.length()) + 1.9, time)
   apprentice.draw(pen, slide, cast.skater, time)

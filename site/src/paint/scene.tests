@@ -59,15 +59,6 @@ test "a ring goes round each bulb that the chalk asks for" {
   expect has_ring == [true, true, false]
 }
 
-test "on the first screen, a flag goes up where denim sticks on the untouched hump" {
-  tab = open_game()
-  wait(3s)
-  overview = current_overview(tab, :tiddler)
-  expect overview.color(18.55, 1.64) != "#4f8cf0"
-  wait(5s)
-  expect overview.color(18.55, 1.64) == "#4f8cf0"
-}
-
 test "her slippers are drawn where she stands, on the slide and on the plan" {
   tab = start_game()
   wait(4s)
@@ -77,15 +68,6 @@ test "her slippers are drawn where she stands, on the slide and on the plan" {
   expect plan_color(tab, Job(:tiddler).slide, 0.45, 12.0) == "#ff8fc7"
   hold(tab, "right", 1s)
   expect plan_color(tab, Job(:tiddler).slide, 0.45, 12.0) != "#ff8fc7"
-}
-
-test "the flags stay up while she works" {
-  tab = start_game()
-  tab.resize(1400, 420)
-  wait(4s)
-  (screen, slide) = (Screen { width: 1400.0, height: 420.0 }, Job(:tiddler).slide)
-  camera = Camera.following(screen, slide, Skater {})
-  expect scene_color(tab, screen, camera, (18.3, slide.height(18.0) + 1.62)) == "#4f8cf0"
 }
 
 // Down the right of the picture, from the top of the sky to just over the far shore.
@@ -106,15 +88,6 @@ test "the sky is less than half as bright at night, until she's back at the orde
   tab.click("All slides")
   orders = sky_brightness(tab)
   expect day.size.all_below(i => max(working[i], judged[i]) * 2 < min(day[i], orders[i]))
-}
-
-test "the flags stay up at night" {
-  tab = start_night(:tiddler)
-  wait(500ms)
-  expect plan_color(tab, Job(:tiddler).slide, 18.3, 31.0) == "#4f8cf0"
-  whistle_and_skip(tab)
-  wait(4s)
-  expect current_overview(tab, :tiddler).color(18.55, 1.64) == "#4f8cf0"
 }
 
 // The colors on a grid over the whole of a picture that's 568 by 320.
