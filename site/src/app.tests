@@ -1,7 +1,9 @@
 import test_tabs { role, wait }
 import ./page_helpers {
-  encloses, gauge, hold, open_game, open_on_phone, start_game, start_night, window_of,
+  encloses, gauge, hold, open_game, open_on_phone, polish_the_hump, start_game, start_night,
+  window_of,
 }
+import ./paint/pixels { coats_colored, middle_of, plan_color }
 import ./rules/helpers { after_ticks }
 import ./rules/jobs { Job }
 import ./rules/shift { Shift }
@@ -106,6 +108,13 @@ test "the gauge names each coat underfoot" {
     hold(tab, "right", 600ms)
     hold(tab, "left", 1500ms)
   }
+}
+
+test "scuffing over the hump and back by the keys coats just the panels that she crosses" {
+  tab = start_game()
+  polish_the_hump(tab)
+  colors = List.filled_by(22, panel => plan_color(tab, Job(:tiddler).slide, middle_of(panel), -2.0))
+  expect colors.map(color => "{coats_colored(color)}").join("") == "0000000011122210000000"
 }
 
 test "two fingers work two buttons, and an interrupted touch lets go" {

@@ -11,11 +11,19 @@ with test_tabs
 
 const bulb_offsets = [-0.4, 0.0, 0.4]
 
+// Every slide in a window that shows each bulb on the longest, and the shortest in an ordinary one.
+const slides_in_windows =
+  JobName.all.map(name => (name, 3600, 1400)) + [(JobName.tiddler, 900, 600)]
+
 // A ring is only a pixel or two wide, so this looks for its green, which the red around it lacks.
 fn rings_on(overview: Overview, panel: Int) -> Int {
-  bulb_offsets.count(bulb => [0.12, 0.15].any(radius => {
+  ringed = bulb_offsets.filter(bulb => [0.11, 0.135, 0.16].any(radius => {
     overview.color(middle_of(panel) + bulb, radius - 0.77)[3..5] > "78"
   }))
+
+  // The rings start from the left, as the coats do.
+  expect ringed == bulb_offsets[..ringed.size]
+  ringed.size
 }
 
 fn read_chalk(overview: Overview, panel: Int) -> Text {
@@ -30,9 +38,10 @@ fn read_chalk(overview: Overview, panel: Int) -> Text {
 
 test "every slide shows its chalk, with a ring for each coat, but the last two have no rings" {
   set_time_limit(120s)
-  (tab, name) = (open_game(), each(JobName.all))
+  (name, width, height) = each(slides_in_windows)
+  tab = open_game()
   pick(tab, name)
-  overview = overview_of(tab, name)
+  overview = overview_of(tab, name, width: width, height: height)
   shown = List.filled_by(overview.slide.panel_count, panel => read_chalk(overview, panel))
   expect shown.join("") == chalk_on(name)
 }
@@ -65,12 +74,15 @@ fn slates_on(overview: Overview, job: Job) -> Int {
   })
 }
 
-// She scuffs all the while, and doubles back, so that there's every number of coats.
-const shuttle: List<(Direction, Int)> = [(:onward, 8), (:back, 3), (:onward, 2)]
+// She scuffs all the while, and doubles back, so that there's every number of coats. The long one
+// leaves none of the Tiddler bare, so its second turn, in the ordinary window, has the short one.
+const long_shuttle: List<(Direction, Int)> = [(:onward, 8), (:back, 3), (:onward, 2)]
+const short_shuttle: List<(Direction, Int)> = [(:onward, 4), (:back, 3), (:onward, 2)]
 
 test "on every slide, the plan, the boards and the bulbs show the polish that the rules give" {
   set_time_limit(120s)
-  name = each(JobName.all)
+  (name, width, height) = each(slides_in_windows)
+  shuttle = if width == 900 { short_shuttle } else { long_shuttle }
   var shift = Shift(Job(name))
   tab = start_job(name)
   tab.set_frame_rate(4)
@@ -83,12 +95,13 @@ test "on every slide, the plan, the boards and the bulbs show the polish that th
   tab.key_up("space")
   (slide, coats) = (shift.job.slide, shift.surface.coats.map(coats => Int(coats)))
   expect coats.has(3)
+  if shuttle == short_shuttle { expect [0, 1, 2].all(count => coats.has(count)) }
   middles = List.filled_by(slide.panel_count, middle_of)
   expect middles.map(x => coats_colored(plan_color(tab, slide, x, -2.0))) == coats
 
   whistle_and_skip(tab)
   wait(8s)  // Dummies that flew off drift down in front of the slide.
-  overview = overview_of(tab, name)
+  overview = overview_of(tab, name, width: width, height: height)
   expect middles.map(x => coats_colored(overview.color(x, -0.33))) == coats
   expect middles.map(x => bulb_offsets.count(bulb => overview.color(x + bulb, -0.77) == "#fff6c2"))
     == coats

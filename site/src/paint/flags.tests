@@ -111,8 +111,10 @@ test "on the first screen, a flag goes up where denim sticks on the untouched hu
   expect overview.color(18.55, 1.64) == "#4f8cf0"
 }
 
-test "the flags stay up while she works" {
+test "the flags stay up while she works, on the plan and on the slide" {
   tab = start_game()
+  wait(500ms)
+  expect plan_color(tab, Job(:tiddler).slide, 18.3, 31.0) == "#4f8cf0"
   tab.resize(1400, 420)
   wait(4s)
   (screen, slide) = (Screen { width: 1400.0, height: 420.0 }, Job(:tiddler).slide)

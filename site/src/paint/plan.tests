@@ -1,7 +1,6 @@
 import test_tabs { BrowserTab, wait }
 import ../page_helpers { start_job, start_night }
 import ../rules/jobs { Job, JobName }
-import ./pen { chalk_blue, gold }
 import ./pixels { chalk_on, plan_chalk_color }
 
 with test_tabs
@@ -19,8 +18,8 @@ test "every plan shows where the chalk is, but not how many coats it wants" {
   shown = stripe_on(start_job(name), name)
   expect shown == List.filled_by(chalk.size, panel => Text(match chalk[panel] {
     '.' => "#000000"
-    '=' => chalk_blue
-    else => gold
+    '=' => "#9fdcff"
+    else => "#ffd257"
   }))
 }
 

@@ -1,63 +1,9 @@
 import test_tabs { BrowserTab, role, wait }
-import ../page_helpers {
-  hold, open_game, polish_the_hump, start_game, start_night, whistle_and_skip,
-}
+import ../page_helpers { hold, open_game, start_game, start_night, whistle_and_skip }
 import ../rules/jobs { Job }
-import ./pixels {
-  coats_colored, current_overview, hex_at, middle_of, plan_chalk_color, plan_color, scene_color,
-}
+import ./pixels { hex_at, plan_color, scene_color }
 
 with test_tabs
-
-// The coats that `polish_the_hump` leaves on each panel.
-const polished = "0000000011122210000000"
-
-test "the plan shows the coats on every panel" {
-  tab = start_game()
-  polish_the_hump(tab)
-  colors = List.filled_by(22, panel => plan_color(tab, Job(:tiddler).slide, middle_of(panel), -2.0))
-  expect colors.map(color => "{coats_colored(color)}").join("") == polished
-}
-
-test "the slide lights a bulb for each coat, and a dummy that passed sits on the mat" {
-  tab = start_game()
-  polish_the_hump(tab)
-  whistle_and_skip(tab)
-  wait(4s)
-  overview = current_overview(tab, :tiddler)
-  lit = List.filled_by(22, panel => {
-    [-0.4, 0.0, 0.4].count(bulb => overview.color(middle_of(panel) + bulb, -0.77) == "#fff6c2")
-  })
-
-  expect lit.map(count => "{count}").join("") == polished
-  expect [5, 9, 12].map(panel => overview.color(middle_of(panel), -0.33))
-    == ["#8b6f6b", "#d1833f", "#ffc23d"]
-
-  // Denim has passed, and sits 4.8 m along the mat with its knee just beyond.
-  expect overview.color(38.15, 0.33) == "#4f8cf0"
-}
-
-test "the plan shows the chalk, and a flag where denim stuck" {
-  tab = start_game()
-  wait(500ms)
-  chalk = [5, 10, 15, 19].map(panel => plan_chalk_color(tab, Job(:tiddler).slide, panel))
-  expect chalk == ["#9fdcff", "#ffd257", "#000000", "#9fdcff"]
-  expect plan_color(tab, Job(:tiddler).slide, 18.3, 31.0) == "#4f8cf0"
-}
-
-test "a ring goes round each bulb that the chalk asks for" {
-  tab = open_game()
-  wait(3s)  // The camera has to settle after the window is resized.
-  overview = current_overview(tab, :tiddler)
-
-  // A ring is only a pixel wide, so this looks for its green, which the red around it lacks.
-  has_ring = [-0.4, 0.0, 0.4].map(bulb => [0.11, 0.135, 0.16].any(radius => {
-    green = overview.color(middle_of(11) + bulb, radius - 0.77)[3..5]
-    green > "78"
-  }))
-
-  expect has_ring == [true, true, false]
-}
 
 test "her slippers are drawn where she stands, on the slide and on the plan" {
   tab = start_game()
