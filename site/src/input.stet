@@ -8,8 +8,8 @@ pub table Move | label: Str | keys: Str {
   scuff        | "Scuff"    | "Space"
 }
 
-// A code names a key by its place on an American keyboard, whatever is printed on it. So on a French
-// one it's Q that skates back, and A does nothing.
+// A code names a key by its place on an American keyboard, whatever is printed on it. So on a
+// French one it's Q that skates back, and A does nothing.
 pub table move_for(key_code: Str) -> Move? {
   "ArrowLeft" or "KeyA"  => :back
   "ArrowRight" or "KeyD" => :onward

@@ -169,3 +169,19 @@ pub fn polish_from(tab: BrowserTab, take model: Shift, wanted: [Int]) {
 
   for key in held { tab.key_up(key) }
 }
+
+pub fn pass_the_tiddler(tab: BrowserTab, shift: Str) {
+  pick(tab, :tiddler)
+  tab.click(shift)
+  polish_patches(tab, :tiddler, [(7, 8, 2)])
+  whistle_and_skip(tab)
+  expect outcomes(tab) == ["Arrived at 15.3 km/h", "Arrived at 10.4 km/h"]
+}
+
+pub const notice_words = "Your changes couldn't be saved on this device."
+
+pub fn dismiss_notice(tab: BrowserTab) {
+  expect tab.is_visible(notice_words)
+  tab.click("Dismiss")
+  expect not tab.is_visible(notice_words)
+}

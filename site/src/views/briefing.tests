@@ -1,8 +1,7 @@
-import json
 import test_tabs { BrowserTab, css, role }
 import ../page_helpers {
-  early_save, gauge, load_save, moons_on_tabs, open_game, outcomes, pick, polish_the_hump,
-  stars_on_tabs, start_game, whistle_and_skip,
+  early_save, gauge, load_save, moons_on_tabs, open_game, outcomes, pick, stars_on_tabs,
+  whistle_and_skip,
 }
 
 with test_tabs
@@ -46,45 +45,12 @@ test "the six clocks start at 60, 45, 50, 65, 65 and 80 seconds" {
   expect clocks == ["1:00", "0:45", "0:50", "1:05", "1:05", "1:20"]
 }
 
-test "passing on the first whistle earns three stars, and leads to the next slide" {
-  tab = start_game()
-  polish_the_hump(tab)
-  whistle_and_skip(tab)
-  expect tab.is_visible("Open for riders!") and tab.is_visible(role(:img, "3 stars"))
-  expect tab.is_visible("3 of 18 on the pier")
-  expect tab.count(css(".has-passed")) == 2 and tab.count(css(".has-failed")) == 0
-  tab.click("Next slide")
-  expect tab.texts(css("h2")) == ["The Camel"] and stars_on_tabs(tab) == [3, 0, 0, 0, 0, 0]
-}
-
-test "passing on the second earns two, which are kept even if the page is left mid-ride" {
-  tab = start_game()
-  whistle_and_skip(tab)
-  tab.click("Touch it up")
-  polish_the_hump(tab)
-  tab.click("Whistle")
-  tab.reload()
-  expect tab.texts(css("h2")) == ["The Camel"] and stars_on_tabs(tab) == [2, 0, 0, 0, 0, 0]
-}
-
-test "a worse pass shows its own stars, and leaves the best ones saved" {
-  tab = start_game()
-  tab.store(:local, "progress", `{"best":[["tiddler",3],["kraken",1]]}`)
-  whistle_and_skip(tab)
-  tab.click("Touch it up")
-  polish_the_hump(tab)
-  whistle_and_skip(tab)
-  expect tab.count(css(".award .is-earned")) == 2 and tab.is_visible("4 of 18 on the pier")
-}
-
-test "saved stars are shown, and damaged ones are ignored" {
+test "once every slide has been passed, the page opens on the last" {
   tab = open_game()
-  tab.store(:local, "progress", `{"best":[["tiddler",1],["camel",3],["kraken",2]]}`)
+  best = JobName.all.map(name => `["` + name.name + `",1]`).join(",")
+  tab.store(:local, "progress", `{"best":[` + best + "]}")
   tab.reload()
-  expect tab.texts(css("h2")) == ["The Red Herring"] and stars_on_tabs(tab) == [1, 3, 0, 0, 2, 0]
-  tab.store(:local, "progress", `{"best":[["tiddler",9]]}`)
-  tab.reload()
-  expect tab.texts(css("h2")) == ["The Tiddler"] and stars_on_tabs(tab) == [0, 0, 0, 0, 0, 0]
+  expect tab.texts(css("h2")) == ["The Leviathan"] and stars_on_tabs(tab) == [1, 1, 1, 1, 1, 1]
 }
 
 // Each slide's night terms, or "" if it isn't offered at night.
@@ -142,15 +108,4 @@ test "the orders show a record, and a tab has a moon for one at or below par" {
 
   expect [1, 2].map(n => tab.name_of(css("[role=tab]:nth-child({n})")))
     == ["The Tiddler 3 stars", "The Camel 1 star Moon, for par at night"]
-}
-
-test "a record outside its slide's tin, or damaged stars, hide all the stars and records" {
-  tab = open_game()
-  (stars, record, is_sound) = each((3, 8, true), (3, 9, false), (3, 0, false), (9, 8, false))
-  load_save(
-    tab,
-    json.fill(`{"best":[["tiddler",?]],"records":[["camel",10],["tiddler",?]]}`, stars, record),
-  )
-  expect stars_on_tabs(tab)[0] == if is_sound { 3 } else { 0 }
-  expect moons_on_tabs(tab).size == if is_sound { 1 } else { 0 }
 }

@@ -1,7 +1,8 @@
-import test_tabs { BrowserTab, css, wait }
+import test_tabs { BrowserTab, css, role, wait }
 import ../page_helpers {
-  gauge, load_save, open_on_phone, outcomes, pick, polish_everything, polish_patches, scuff_onward,
-  start_game, start_job, start_night, starred_save, whistle_and_skip,
+  gauge, load_save, open_on_phone, outcomes, pick, polish_everything, polish_patches,
+  polish_the_hump, scuff_onward, starred_save, stars_on_tabs, start_game, start_job, start_night,
+  whistle_and_skip,
 }
 import ../rules/jobs { JobName }
 
@@ -20,6 +21,17 @@ test "each outcome shows when its dummy gets there, and the verdict after the la
   expect tab.is_visible("Not shiny enough") and tab.is_focused("Touch it up")
   expect tab.texts(css(".explanation"))
     == ["Add polish on the way up to where they stuck, and try them again."]
+}
+
+test "passing on the first whistle earns three stars, and leads to the next slide" {
+  tab = start_game()
+  polish_the_hump(tab)
+  whistle_and_skip(tab)
+  expect tab.is_visible("Open for riders!") and tab.is_visible(role(:img, "3 stars"))
+  expect tab.is_visible("3 of 18 on the pier")
+  expect tab.count(css(".has-passed")) == 2 and tab.count(css(".has-failed")) == 0
+  tab.click("Next slide")
+  expect tab.texts(css("h2")) == ["The Camel"] and stars_on_tabs(tab) == [3, 0, 0, 0, 0, 0]
 }
 
 test "touching up keeps the polish, and starting over takes it off" {
