@@ -10,6 +10,24 @@ test "M switches the sound on the screen that says it does" {
   expect tab.attribute("Sound", "aria-pressed") == "false"
 }
 
+test "the sound is switched by M or by its button, and the choice is kept" {
+  tab = start_game()
+  tab.press("m")
+  tab.reload()
+  tab.click("How to play")
+  expect tab.attribute("Sound", "aria-pressed") == "false"
+  tab.click("Sound")
+  expect tab.attribute("Sound", "aria-pressed") == "true"
+}
+
+test "T blows one whistle however often it's pressed, and none before the shift" {
+  tab = open_game()
+  tab.press("t")
+  tab.click("Start the shift")
+  for _ in 0..3 { tab.press("t") }
+  expect tab.is_visible("The Tiddler · whistle 1 of 3")
+}
+
 test "Esc pauses while the tooltip that names it is showing" {
   tab = start_game()
   tab.press("right")

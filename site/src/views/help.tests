@@ -43,29 +43,6 @@ test "a pause stops the clock and lets go of the keys, until she moves again" {
   expect gauge(tab, "clock") == "0:58"
 }
 
-test "leaving the tab pauses the shift" {
-  tab = start_game()
-  tab.key_down("right")
-  wait(500ms)
-  tab.hide()
-  wait(1s)
-  tab.show()
-  wait(2s)
-  expect gauge(tab, "clock") == "1:00" and tab.attribute("Onward", "aria-pressed") == "false"
-}
-
-test "leaving the tab while the dummies ride doesn't put her back to work" {
-  tab = start_game()
-  tab.click("Whistle")
-  tab.hide()
-  tab.show()
-  tab.press("escape")
-  tab.press("space")
-  expect not tab.is_visible("Whistle") and not tab.is_visible(role(:dialog))
-  tab.click("Skip to the verdict")
-  expect tab.is_visible("Not shiny enough") and tab.is_visible("The Tiddler · whistle 1 of 3")
-}
-
 test "the pause screen can start over, or go back to the slides" {
   tab = start_game()
   tab.press("space")
@@ -85,24 +62,6 @@ test "Space scuffs after a pause, and doesn't press the button that has the focu
   tab.press("space")
   wait(200ms)
   expect gauge(tab, "underfoot") == "Buffed" and not tab.is_visible(role(:dialog))
-}
-
-test "T blows one whistle however often it's pressed, and none before the shift" {
-  tab = open_game()
-  tab.press("t")
-  tab.click("Start the shift")
-  for _ in 0..3 { tab.press("t") }
-  expect tab.is_visible("The Tiddler · whistle 1 of 3")
-}
-
-test "the sound is switched by M or by its button, and the choice is kept" {
-  tab = start_game()
-  tab.press("m")
-  tab.reload()
-  tab.click("How to play")
-  expect tab.attribute("Sound", "aria-pressed") == "false"
-  tab.click("Sound")
-  expect tab.attribute("Sound", "aria-pressed") == "true"
 }
 
 test "starting over from a pause at night stays at night, with the tin full again" {

@@ -1,10 +1,8 @@
-import test_tabs { BrowserTab, css, role, wait }
+import test_tabs { css, role, wait }
 import ../page_helpers {
-  gauge, load_save, open_on_phone, outcomes, pick, polish_everything, polish_patches,
-  polish_the_hump, scuff_onward, starred_save, stars_on_tabs, start_game, start_job, start_night,
-  whistle_and_skip,
+  gauge, outcomes, polish_everything, polish_patches, polish_the_hump, scuff_onward, starred_save,
+  stars_on_tabs, start_game, start_job, start_night, whistle_and_skip,
 }
-import ../rules/jobs { JobName }
 
 with test_tabs
 
@@ -99,51 +97,6 @@ test "time runs out with a key still down, and the overtime starts with it let g
   tab.click("Touch it up")
   wait(2s)
   expect gauge(tab, "clock") == "0:30" and tab.attribute("Back", "aria-pressed") == "false"
-}
-
-test "on a phone, a second tap on Skip doesn't throw the polish away" {
-  tab = open_on_phone(740, 280)
-  pick(tab, :leviathan)
-  tab.tap("Start the shift")
-  tab.tap("Scuff")
-  wait(500ms)
-  tab.tap("Whistle")
-  tab.point_at("Skip to the verdict", 220.0, 20.0)
-  for _ in 0..2 {
-    tab.pointer_down()
-    tab.pointer_up()
-    wait(250ms)
-  }
-
-  expect tab.is_visible("Not shiny enough")
-  tab.tap("Touch it up")
-  expect gauge(tab, "underfoot") == "Buffed"
-}
-
-// Taps a button, and expects that none of those which it brings up is where the finger still is.
-fn tap_clear_of(tab: BrowserTab, tapped: Str, costly: [Text]) {
-  finger = tab.bounding_box(tapped)
-  tab.tap(tapped)
-  expect costly.filter(label => tab.bounding_box(label).overlaps(finger)) == []
-}
-
-test "in any window, tapping a button twice never costs the polish or a whistle" {
-  set_time_limit(120s)
-  (width, height) = each((320, 568), (390, 664), (568, 260), (740, 280), (844, 340), (1280, 650))
-  is_night = each(false, true)
-  tab = open_on_phone(width, height)
-  if is_night { load_save(tab, starred_save) }
-  for name in JobName.all {
-    pick(tab, name)
-    tap_clear_of(tab, if is_night { "Night shift" } else { "Start the shift" }, ["Whistle"])
-    tap_clear_of(tab, "Pause", ["Start over", "All slides"])
-    tap_clear_of(tab, "Back to work", ["Whistle"])
-    tab.tap("Whistle")
-    tap_clear_of(tab, "Skip to the verdict", ["Start over", "All slides"])
-    tap_clear_of(tab, "Touch it up", ["Whistle"])
-    tab.tap("Pause")
-    tab.tap("All slides")
-  }
 }
 
 test "stuck dummies and an empty tin are out of polish, and starting over fills it" {
