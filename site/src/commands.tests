@@ -3,7 +3,7 @@ import ./page_helpers { gauge, open_game, outline, start_game }
 
 with test_tabs
 
-test "M switches the sound on the screen that says it does" {
+test "M switches the sound while the instructions are open" {
   tab = open_game()
   tab.click("How to play")
   tab.press("m")

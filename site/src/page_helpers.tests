@@ -55,8 +55,8 @@ pub fn start_job(name: JobName) -> BrowserTab {
   tab
 }
 
-// A save from before there were nights, with three stars on the Tiddler and one on the Camel.
-pub const early_save = `{"best":[["tiddler",3],["camel",1]]}`
+// Three stars on the Tiddler and one on the Camel, and no records.
+pub const two_slides_save = `{"best":[["tiddler",3],["camel",1]]}`
 
 pub const starred_save = `{"best":[["tiddler",1],["camel",1],["red_herring",1],["sea_serpent",1],["kraken",1],["leviathan",1]]}`
 

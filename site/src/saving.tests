@@ -3,8 +3,8 @@
 import json
 import test_tabs { BrowserTab, css, wait }
 import ./page_helpers {
-  dismiss_notice, early_save, gauge, load_save, moons_on_tabs, notice_words, open_game, outcomes,
-  pass_the_tiddler, pick, polish_everything, polish_exactly, polish_from, polish_patches,
+  dismiss_notice, two_slides_save, gauge, load_save, moons_on_tabs, notice_words, open_game,
+  outcomes, pass_the_tiddler, pick, polish_everything, polish_exactly, polish_from, polish_patches,
   polish_the_hump, stars_on_tabs, start_game, start_job, start_night, whistle_and_skip,
 }
 import ./rules/helpers { chalked, night_with, patched }
@@ -88,7 +88,7 @@ fn save_with_record(coats: Int) -> Text {
 
 test "the first pass at night is a record, and shows no stars" {
   set_time_limit(120s)
-  tab = start_night(:tiddler, save: early_save)
+  tab = start_night(:tiddler, save: two_slides_save)
   polish_everything(tab)
   tab.click("Whistle")
   expect tab.stored(:local, "progress") == save_with_record(8) and score(tab) == []
@@ -220,7 +220,7 @@ test "a pass keeps stars that another tab has saved, even before this one has he
 test "of two tabs that pass at night, the better record is kept, and the worse isn't called new" {
   set_time_limit(180s)
   (better, worse) =
-    (start_night(:tiddler, save: early_save), start_night(:tiddler, save: early_save))
+    (start_night(:tiddler, save: two_slides_save), start_night(:tiddler, save: two_slides_save))
   polish_patches(better, :tiddler, [(6, 8, 1)])
   polish_everything(worse)
   for tab in [better, worse] { whistle_and_skip(tab) }
@@ -235,7 +235,7 @@ test "a night goes by what another tab has saved, even before this one has heard
     (`["tiddler",5]`, false, `["tiddler",5]`),
     (`["camel",11]`, true, `["camel",11],["tiddler",8]`),
   )
-  tab = start_night(:tiddler, save: early_save)
+  tab = start_night(:tiddler, save: two_slides_save)
   polish_everything(tab)
   stars = `{"best":[["tiddler",3],["camel",2]],"records":[`
   tab.store(:local, "progress", stars + theirs + "]}", is_heard: false)
@@ -307,15 +307,15 @@ test "with the browser's storage full, a pass is still shown, with a notice that
   expect stars_on_tabs(tab) == [0, 0, 0, 0, 2, 0]
 }
 
-test "with the browser's storage full, a record is still shown, with the same notice" {
+test "with the browser's storage full, a record is still shown, with a notice that it wasn't saved" {
   set_time_limit(120s)
-  tab = start_night(:tiddler, save: early_save)
+  tab = start_night(:tiddler, save: two_slides_save)
   polish_everything(tab)
   tab.set_storage_full(true)
   whistle_and_skip(tab)
   expect score(tab) == ["8 coats used · par 4", "New record!"]
   expect tab.is_visible(notice_words)
-  expect tab.stored(:local, "progress") == early_save
+  expect tab.stored(:local, "progress") == two_slides_save
 }
 
 fn pass_the_camel(tab: BrowserTab) {

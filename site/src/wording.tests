@@ -49,7 +49,7 @@ fn over_the_humps(name: JobName, patches: [Patch]) -> Text {
   hump_speeds(shift.job.slide, shift.rides[shift.rides.size - 1])
 }
 
-test "the last dummy's speeds over the humps are the owner's" {
+test "the last dummy's speed is given over each hump, or a dash if it didn't get there" {
   expect JobName.all.map(name => over_the_humps(name, at_par(name))) == [
     "10.6", "10.5, 7.3", "11.6, 10.3", "10.5, 6.5, 13.2", "11.2, 7.0, 16.5", "6.2, 8.0, 7.8, 9.5",
   ]

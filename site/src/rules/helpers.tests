@@ -49,7 +49,7 @@ pub fn chalked(job: Job) -> List<Int> {
   List.filled_by(job.slide.panel_count, panel => Int(job.coats_wanted(panel)))
 }
 
-// The chalk, and one more coat on each of these panels. They're counted from 1, as the owner does.
+// The chalk, and one more coat on each of these panels. They're counted from 1 at the top.
 pub fn chalked_and(job: Job, panels: [Int]) -> List<Int> {
   var coats = chalked(job)
   for panel in panels { coats[panel - 1] += 1 }
@@ -61,7 +61,7 @@ pub fn mirrored(job: Job) -> List<Int> {
   chalked(job).map(coats => if coats > 0 { 3 } else { 0 })
 }
 
-// The first and last panels of a stretch, counted from 1 as the owner does, and the coats on each.
+// The first and last panels of a stretch, counted from 1 at the top, and the coats on each.
 pub type Patch = (Int, Int, Int)
 
 // The coats for each panel of a slide that's bare but for these patches.
@@ -71,7 +71,7 @@ pub fn patched(name: JobName, patches: [Patch]) -> List<Int> {
   })
 }
 
-// The owner's way to pass each slide with exactly par.
+// A way to pass each slide with exactly par.
 pub table at_par(name: JobName) -> List<Patch> {
   :tiddler     => [(7, 8, 2)]
   :camel       => [(6, 10, 1), (19, 23, 1)]

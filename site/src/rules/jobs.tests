@@ -42,7 +42,7 @@ table speeds_on_the_chalk(name: JobName) -> List<Int> {
   :leviathan   => [246, 220, 185, 130, 74]
 }
 
-test "on the chalk, each dummy arrives at the speed that the owner gives" {
+test "on the chalk, every dummy passes, each at its own fixed speed" {
   job = Job(each(JobName.all))
   expect arrivals(job, chalked(job))
     == speeds_on_the_chalk(job.name).map(speed => (Ending.passed, speed))
@@ -56,7 +56,7 @@ test "one coat near the Leviathan's finish takes satin over its limit" {
   expect under[0] == (:passed, 256) and under.all(((ending, _)) => ending == :passed)
 }
 
-test "safe patterns near the chalk pass, which failed while each loss was rounded down" {
+test "a few coats beyond the chalk still pass on the Tiddler and the Kraken" {
   (tiddler, kraken) = (Job(:tiddler), Job(:kraken))
   expect arrivals(tiddler, chalked_and(tiddler, [6, 7])) == [(:passed, 177), (:passed, 144)]
   expect arrivals(kraken, chalked_and(kraken, [21, 22, 23]))

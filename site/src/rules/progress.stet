@@ -87,7 +87,7 @@ test "a night is a record if it's the first or has fewer coats, and earns a moon
   expect not progress.has_moon(:camel)
 }
 
-test "a save from before there were nights keeps its stars, and has no records" {
+test "a save that has only stars keeps them, and has no records" {
   progress = json.decode<Progress>(`{"best":[["tiddler",3],["camel",1]]}`)
   expect JobName.all.map(job => Int(progress.stars(job))) == [3, 1, 0, 0, 0, 0]
   expect JobName.all.all(job => progress.night_record(job) is none)

@@ -1,6 +1,6 @@
 import test_tabs { BrowserTab, css, role }
 import ../page_helpers {
-  early_save, gauge, load_save, moons_on_tabs, open_game, outcomes, pick, stars_on_tabs,
+  two_slides_save, gauge, load_save, moons_on_tabs, open_game, outcomes, pick, stars_on_tabs,
   whistle_and_skip,
 }
 
@@ -63,10 +63,10 @@ fn nights_offered(tab: BrowserTab) -> List<Text> {
   })
 }
 
-test "a new player is offered no nights, and an old save gets them on the slides with stars" {
+test "a night is offered just on the slides that have a star" {
   tab = open_game()
   expect nights_offered(tab) == ["", "", "", "", "", ""]
-  load_save(tab, early_save)
+  load_save(tab, two_slides_save)
   expect stars_on_tabs(tab) == [3, 1, 0, 0, 0, 0] and moons_on_tabs(tab) == []
   expect nights_offered(tab) == [
     "At night: 8 coats in the tin · par 4",
@@ -80,7 +80,7 @@ test "a new player is offered no nights, and an old save gets them on the slides
 
 test "a slide that offers a night can still be played by day, with no tin" {
   tab = open_game()
-  load_save(tab, early_save)
+  load_save(tab, two_slides_save)
   pick(tab, :camel)
   tab.click("Night shift")
   expect gauge(tab, "tin") == "14" and gauge(tab, "clock") == "0:45"
