@@ -1,7 +1,7 @@
-import test_tabs { role, wait }
+import test_tabs { becomes_true, role, wait }
 import ./page_helpers {
-  encloses, gauge, hold, open_game, open_on_phone, polish_the_hump, start_game, start_night,
-  window_of,
+  encloses, gauge, hold, open_game, open_on_phone, outcomes, polish_the_hump, start_game,
+  start_night, window_of,
 }
 import ./paint/pixels { coats_colored, middle_of, plan_color }
 import ./rules/helpers { after_ticks }
@@ -16,6 +16,21 @@ test "the page opens on an evening sky" {
   wait(300ms)
   sky = tab.color_at(role(:img, "The slide"), 5.0, 5.0)
   expect sky.a == 255 and sky.b > sky.r
+}
+
+test "README.md's first game passes the Tiddler, even if T comes a little early or late" {
+  set_time_limit(120s)
+  (tab, to_go) = (start_game(), each("11", "10", "9", "8", "7"))
+  tab.set_frame_rate(20)
+  tab.key_down("space")
+  tab.key_down("right")
+  expect becomes_true(5s, () => gauge(tab, "to-go") == to_go)
+  tab.press("t")
+  tab.click("Skip to the verdict")
+  expect tab.is_visible("Open for riders!") and tab.is_visible(role(:img, "3 stars"))
+  if to_go == "10" {
+    expect outcomes(tab) == ["Arrived at 16.7 km/h", "Arrived at 12.5 km/h"]
+  }
 }
 
 test "the clock waits for her first move" {
