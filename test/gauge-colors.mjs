@@ -42,6 +42,7 @@ await withChromium(async (openTab) => {
   await tab.visit("/elsewhere");
   await tab.visit("/");
   await tab.run(() => document.querySelector("[role=tab]").click());
+  await tab.shows("Night shift");
   await tab.click("Night shift");
   await tab.run(watchGauge, "tin");
   await tab.key("keyDown", "Space", " ");
